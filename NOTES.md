@@ -1,0 +1,15 @@
+# Notes
+
+## Open questions about the spec
+- **Is removing a key a write?** The spec doesn't mention removal, so there is none. A caller who needs it can store optional values, and write none.
+- **Can a write matter if it stores the value that was there anyway?** We say yes. The map never compares values, so it keeps such a write, and a read lists the value once for each write that could have left it.
+- **Can placeholders depend on each other,** as in "these two are different keys"? We say no. Each may be any of its keys, whatever the others are.
+
+## Rules that must always hold
+1. The true value is always among those that a read returns, whichever allowed keys the placeholders turn out to be.
+2. The conditions tell me which value it is: exactly one of them holds, and it's the true value's.
+3. A read never offers me something that can't happen.
+4. Narrowing never adds a possibility.
+5. Once every placeholder is settled, the contents equal those of an ordinary map given the same writes in order.
+6. A write is kept only while some key could still hold it.
+7. A narrowing that would leave a placeholder with no key is refused, and changes nothing.
