@@ -1,0 +1,69 @@
+// What a read returns: the values that a key might hold, and the condition for each.
+
+// Stands for a key that's only known to be one of several. A map numbers its placeholders from 0,
+// in the order that it made them. Nothing ties one to its map, so use it only with that map, or
+// with a copy that was made after it.
+pub type Placeholder { pub readonly number: Size }
+
+pub Placeholder is Equal
+
+Placeholder is Shown {
+  fn text(self) -> Text { "#{@number}" }
+}
+
+internal fn Placeholder.numbered(number: Size) -> Placeholder { Placeholder { number } }
+
+// One thing that a key might hold. The value is none if nothing would have been written there.
+pub data Possibility<V: Owned> { value: V?, condition: Condition }
+
+// Says which placeholders have to be the key that was read, and which have to be some other key.
+//
+// The contenders are all those whose writes the key might hold, newest first. The write at
+// `position` wins if it hit the key and all the newer ones missed. One read's conditions share the
+// list, since a copy for each would take quadratic space.
+pub type Condition { contenders: Frozen<List<Placeholder>>, position: Size }
+  where position <= contenders.size
+
+// The placeholder that has to be the key. It's none for the last possibility of a read, which is
+// what the key holds if every uncertain write missed it.
+pub fn Condition.hit(self) -> Placeholder? { @contenders.get(@position) }
+
+// The placeholders that have to be some other key, starting with the one that wrote last.
+pub fn Condition.misses(self) -> [Placeholder] { @contenders[..@position] }
+
+// Whether the condition holds, given a test of whether a placeholder is the key that was read.
+pub fn Condition.holds(self, is_the_key: fn(Placeholder) -> Bool) -> Bool {
+  if @hit() is some(hit) and not is_the_key(hit) { return false }
+  not @misses().any(miss => is_the_key(miss))
+}
+
+// Puts the condition in words, as in "if #0 is the key and #2 isn't".
+Condition is Shown {
+  fn text(self) -> Text {
+    var parts = List<Text>()
+    if @hit() is some(hit) { parts.push("{hit} is the key") }
+    for miss in @misses() {
+      parts.push(if parts.is_empty() { "{miss} isn't the key" } else { "{miss} isn't" })
+    }
+
+    if parts.is_empty() { "always" } else { "if {parts.join(" and ")}" }
+  }
+}
+
+// Pairs each value with its condition. There's a value for each contender, and then one more for
+// when they all miss.
+internal fn possibilities<V: Owned>(
+  take contenders: List<Placeholder>,
+  take values: List<V?>,
+) -> List<Possibility<V>> {
+  require values.size == contenders.size + 1
+
+  shared_contenders = Frozen.of(contenders)
+  var found = List<Possibility<V>>()
+  for position, value in take values {
+    condition = Condition { contenders: shared_contenders, position }
+    found.push(Possibility { value, condition })
+  }
+
+  found
+}

@@ -1,0 +1,35 @@
+// Three uncertain writes, of which #2's is the newest, to a key that held nothing.
+fn three_contenders() -> List<Possibility<Int>> {
+  possibilities([2, 0, 1].map(number => Placeholder { number }), [30, 20, 10, none])
+}
+
+test "a write wins if it hit the key and the newer ones missed" {
+  expect three_contenders().map(each => "{each.value else 0} {each.condition}") == [
+    "30 if #2 is the key",
+    "20 if #0 is the key and #2 isn't",
+    "10 if #1 is the key and #2 isn't and #0 isn't",
+    "0 if #2 isn't the key and #0 isn't and #1 isn't",
+  ]
+}
+
+test "with no contenders, the one value always holds" {
+  condition = possibilities<Int>([], [7])[0].condition
+  expect condition.hit() is none and condition.misses().is_empty()
+  expect condition.holds(_ => true) and "{condition}" == "always"
+}
+
+test "exactly one condition holds, whichever placeholders are the key" {
+  is_key = [each(false, true), each(false, true), each(false, true)]
+  holding = three_contenders().filter(it => it.condition.holds(p => is_key[p.number]))
+  expected: Int? = if is_key[2] {
+    30
+  } else if is_key[0] {
+    20
+  } else if is_key[1] {
+    10
+  } else {
+    none
+  }
+
+  expect holding.size == 1 and holding[0].value == expected
+}
