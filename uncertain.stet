@@ -4,7 +4,73 @@
 pub module
 
 import ./answers
+import ./writes { Writes }
 
 pub type Placeholder = answers.Placeholder
 pub type Possibility<V: Owned> = answers.Possibility<V>
 pub type Condition = answers.Condition
+
+pub type UncertainMap<K: Key + Copy + Owned, V: Owned> {
+  // The keys that each placeholder may still be, by its number.
+  candidates: List<Set<K>>,
+  writes: Writes<K, V>,
+}
+
+// A placeholder has to be some key, so a call that would leave it with none fails with this.
+pub data NoKeyLeft {}
+
+NoKeyLeft is Shown {
+  fn text(self) -> Text { "the placeholder would have no possible key" }
+}
+
+pub fn UncertainMap.new() -> UncertainMap<K, V> {
+  UncertainMap { candidates: [], writes: Writes.new() }
+}
+
+// Makes a placeholder that may be any of these keys, whatever the other placeholders are. A key
+// that's repeated counts once. It fails if there are no keys.
+pub fn UncertainMap.placeholder(edit self, keys: [K]) -> Placeholder fails NoKeyLeft {
+  if keys.is_empty() { fail NoKeyLeft {} }
+  @candidates.push(Set.of(keys))
+  Placeholder.numbered(@candidates.size - 1)
+}
+
+// The keys that a placeholder may still be.
+pub fn UncertainMap.possible_keys(self, placeholder: Placeholder) -> read Set<K> {
+  require placeholder.number < @candidates.size
+
+  @candidates[placeholder.number]
+}
+
+// Returns a placeholder's key, once it has only one left.
+pub fn UncertainMap.settled_key(self, placeholder: Placeholder) -> K? {
+  require placeholder.number < @candidates.size
+
+  keys = @candidates[placeholder.number]
+  if keys.size == 1 { keys.key_at(0) } else { none }
+}
+
+// Writes to a key that's known.
+pub fn UncertainMap.put(edit self, key: K, take value: V) { @writes.add_certain(key, value) }
+
+// Writes to whichever key the placeholder turns out to be.
+pub fn UncertainMap.write(edit self, placeholder: Placeholder, take value: V) {
+  require placeholder.number < @candidates.size
+
+  match @settled_key(placeholder) {
+    some(key) => @writes.add_certain(key, value)
+    none => @writes.add_pending(placeholder, @candidates[placeholder.number], value)
+  }
+}
+
+// Returns what a key might hold, newest write first. There's always at least one possibility, each
+// can really happen, and whichever keys the placeholders are, exactly one's condition holds.
+pub fn UncertainMap.read<K: Key + Copy + Owned, V: Owned + Copy>(
+  self,
+  key: K,
+) -> List<Possibility<V>> {
+  @writes.read(key)
+}
+
+// The number of writes that are being kept, each of which some key might hold.
+pub fn UncertainMap.write_count(self) -> Int { @writes.certain.size + @writes.pending.size }
