@@ -63,6 +63,41 @@ pub fn UncertainMap.write(edit self, placeholder: Placeholder, take value: V) {
   }
 }
 
+// Says that a placeholder is one of these keys. Any that it already couldn't be are ignored. If
+// that's all of them, it fails and changes nothing.
+pub fn UncertainMap.narrow(edit self, placeholder: Placeholder, keys: [K]) fails NoKeyLeft {
+  require placeholder.number < @candidates.size
+
+  if not keys.any(key => @candidates[placeholder.number].has(key)) { fail NoKeyLeft {} }
+  allowed = Set.of(keys)
+  for key in @candidates[placeholder.number].keys() {
+    if not allowed.has(key) { @rule_out(placeholder, key) }
+  }
+}
+
+// Says that a placeholder is this key. If it can't be, it fails and changes nothing.
+pub fn UncertainMap.settle(edit self, placeholder: Placeholder, key: K) fails NoKeyLeft {
+  require placeholder.number < @candidates.size
+
+  @narrow(placeholder, [key])
+}
+
+// Says that a placeholder isn't this key. If it's the only one left, it fails and changes nothing.
+pub fn UncertainMap.rule_out(edit self, placeholder: Placeholder, key: K) fails NoKeyLeft {
+  require placeholder.number < @candidates.size
+
+  edit keys = @candidates[placeholder.number]
+  if not keys.has(key) { return }
+  if keys.size == 1 { fail NoKeyLeft {} }
+  keys.swap_remove(key)
+  @writes.withdraw(placeholder, key)
+  if keys.size == 1 {
+    // A placeholder lasts as long as the map, so it gives back the room that its other keys took.
+    keys.shrink_to_fit()
+    @writes.confirm(placeholder, keys.key_at(0))
+  }
+}
+
 // Returns what a key might hold, newest write first. There's always at least one possibility, each
 // can really happen, and whichever keys the placeholders are, exactly one's condition holds.
 pub fn UncertainMap.read<K: Key + Copy + Owned, V: Owned + Copy>(

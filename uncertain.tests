@@ -71,3 +71,67 @@ test "a stored none isn't mistaken for a key that was never written" {
   map.write(p, none)
   expect map.read("x").map(it => it.value is none) == [false, true]
 }
+
+test "narrowing takes a write away from the keys that were dropped" {
+  var map = Variables.new()
+  p = map.placeholder(["x", "y", "z"])
+  map.write(p, 1)
+  map.narrow(p, ["z", "y"])
+  expect shown(map, "x") == ["nothing always"] and shown(map, "y").size == 2
+  expect map.settled_key(p) is none
+  map.rule_out(p, "y")
+  expect shown(map, "y") == ["nothing always"] and shown(map, "z") == ["1 always"]
+  expect map.settled_key(p) == "z"
+}
+
+test "narrowing never gives a placeholder a key back" {
+  var map = Variables.new()
+  p = map.placeholder(["x", "y", "z"])
+  map.rule_out(p, "z")
+  map.rule_out(p, "z")
+  map.narrow(p, ["w", "x", "y", "z"])
+  expect map.possible_keys(p) == Set<Text>.of(["x", "y"])
+}
+
+test "a settled write hides older writes, but not newer ones" {
+  var map = Variables.new()
+  map.put("x", 1)
+  for value in [2, 3, 4] { map.write(map.placeholder(["x", "y"]), value) }
+  middle = map.read("x")[1].condition.hit() else panic("three writes are pending")
+  map.settle(middle, "x")
+  expect shown(map, "x") == ["4 if #2 is the key", "3 if #2 isn't the key"]
+  expect map.read("y").map(it => it.value else 0) == [4, 2, 0]
+}
+
+test "settling doesn't bring back a write that was overwritten" {
+  var map = Variables.new()
+  p = map.placeholder(["x", "y"])
+  map.write(p, 1)
+  map.put("x", 2)
+  map.settle(p, "x")
+  expect shown(map, "x") == ["2 always"] and shown(map, "y") == ["nothing always"]
+  expect map.write_count() == 1
+}
+
+test "a narrowing that would leave no key is refused, and changes nothing" {
+  var map = Variables.new()
+  p = map.placeholder(["x", "y"])
+  map.write(p, 1)
+  expect map.narrow(p, []) fails NoKeyLeft {}
+  expect map.narrow(p, ["z"]) fails NoKeyLeft {}
+  expect map.settle(p, "z") fails NoKeyLeft {}
+  expect map.possible_keys(p).size == 2 and shown(map, "x").size == 2
+  map.settle(p, "x")
+  expect map.rule_out(p, "x") fails NoKeyLeft {}
+  expect shown(map, "x") == ["1 always"]
+}
+
+test "a copy of a map can be narrowed another way" {
+  var map = Variables.new()
+  p = map.placeholder(["x", "y"])
+  map.write(p, 1)
+  var other = copy map
+  map.settle(p, "x")
+  other.rule_out(p, "x")
+  expect shown(map, "x") == ["1 always"] and shown(other, "x") == ["nothing always"]
+}

@@ -46,6 +46,14 @@ internal fn Writes.withdraw(edit self, placeholder: Placeholder, key: K) {
   if write.reach.is_empty() { _ = @pending.swap_remove(placeholder) }
 }
 
+// Makes a placeholder's write certain, now that `key` is the only one left in its reach. The write
+// keeps its place in the order, so it hides the older writes to that key but not the newer ones.
+internal fn Writes.confirm(edit self, placeholder: Placeholder, key: K) {
+  write = @remove_pending(placeholder) else return
+  @hide_before(key, write.time)
+  @certain[key] = write.value
+}
+
 // Withdraws from a key all the pending writes that were made before `time`.
 fn Writes.hide_before(edit self, key: K, time: Int) {
   while @index.oldest_before(key, time) is some(placeholder) { @withdraw(placeholder, key) }
