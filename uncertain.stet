@@ -107,5 +107,14 @@ pub fn UncertainMap.read<K: Key + Copy + Owned, V: Owned + Copy>(
   @writes.read(key)
 }
 
+// The keys that might hold a value, in no particular order.
+pub fn UncertainMap.keys(self) -> Set<K> { @writes.keys() }
+
+// Returns the contents as an ordinary map, or none while a write to an unknown key is being kept.
+// It's never none once every placeholder is settled.
+pub fn UncertainMap.to_map<K: Key + Copy + Owned, V: Owned + Copy>(self) -> Map<K, V>? {
+  if @writes.pending.is_empty() { @writes.certain } else { none }
+}
+
 // The number of writes that are being kept, each of which some key might hold.
 pub fn UncertainMap.write_count(self) -> Int { @writes.certain.size + @writes.pending.size }

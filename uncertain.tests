@@ -135,3 +135,22 @@ test "a copy of a map can be narrowed another way" {
   other.rule_out(p, "x")
   expect shown(map, "x") == ["1 always"] and shown(other, "x") == ["nothing always"]
 }
+
+test "the contents are an ordinary map once the placeholders are settled" {
+  var map = Variables.new()
+  map.put("w", 1)
+  p = map.placeholder(["x", "y"])
+  map.write(p, 2)
+  expect map.to_map() is none and map.keys() == Set<Text>.of(["w", "x", "y"])
+  map.settle(p, "y")
+  expect map.to_map() == Map<Text, Int>.of_pairs([("w", 1), ("y", 2)])
+  expect map.keys() == Set<Text>.of(["w", "y"])
+}
+
+test "a placeholder needn't be settled if its write no longer matters" {
+  var map = Variables.new()
+  map.write(map.placeholder(["x", "y"]), 1)
+  map.put("x", 2)
+  map.put("y", 3)
+  expect map.to_map() == Map<Text, Int>.of_pairs([("x", 2), ("y", 3)])
+}

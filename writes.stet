@@ -74,3 +74,9 @@ internal fn Writes.read<K: Key + Copy + Owned, V: Owned + Copy>(
   values.push(@certain.get(key))
   answers.possibilities(contenders, values)
 }
+
+internal fn Writes.keys(self) -> Set<K> {
+  var keys = Set.of(@certain.keys())
+  for _, write in @pending { keys.add_all(write.reach) }
+  keys
+}
