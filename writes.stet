@@ -33,8 +33,15 @@ internal fn Writes.add_certain(edit self, key: K, take value: V) {
 
 internal fn Writes.add_pending(edit self, placeholder: Placeholder, keys: Set<K>, take value: V) {
   _ = @remove_pending(placeholder)
-  for key in keys { @index.add(key, @clock, placeholder) }
-  @pending[placeholder] = Pending { time: @clock, value, reach: keys }
+
+  // A plain copy of the set would include the room for all the keys that it has ever had.
+  var reach = Set<K>()
+  for key in keys {
+    reach.add(key)
+    @index.add(key, @clock, placeholder)
+  }
+
+  @pending[placeholder] = Pending { time: @clock, value, reach }
   @clock += 1
 }
 

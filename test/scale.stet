@@ -1,0 +1,63 @@
+// Runs the shapes of input that would be quadratic in a simpler design, checks their answers and
+// prints their times. An argument replaces the default size.
+
+import uncertain { UncertainMap }
+
+type Numbers = UncertainMap<Int, Int>
+
+data WrongAnswer { check: Text }
+
+fn check(is_right: Bool, what: Str) {
+  if not is_right { fail WrongAnswer { check: what } }
+}
+
+// Each placeholder may be key 0 or a key of its own. They're settled oldest first.
+fn one_crowded_key(size: Size) {
+  var map = Numbers.new()
+  placeholders = List.filled_by(size, n => map.placeholder([0, n + 1]))
+  for n, placeholder in placeholders { map.write(placeholder, n) }
+  possibilities = map.read(0)
+  check(possibilities.size == size + 1, "every write contends")
+  check(possibilities[size].condition.misses().size == size, "the last needs them all to miss")
+  for placeholder in placeholders { map.settle(placeholder, 0) }
+  check(map.to_map() == Map.of_pairs([(0, size - 1)]), "the newest write wins")
+}
+
+// Once it's narrowed, a write through it mustn't pay for the keys that it used to have.
+fn one_wide_placeholder(size: Size) {
+  var map = Numbers.new()
+  placeholder = map.placeholder(List.filled_by(size, n => n))
+  map.write(placeholder, 0)
+  for key in 2..size { map.rule_out(placeholder, key) }
+  for _ in 0..size { map.write(placeholder, 7) }
+  map.settle(placeholder, 0)
+  check(map.to_map() == Map.of_pairs([(0, 7)]), "one key is left")
+}
+
+// The writes keep replacing each other, so the map has to stay small.
+fn steady_turnover(size: Size) {
+  var map = Numbers.new()
+  placeholders = List.filled_by(100, n => map.placeholder([n, n + 1, n + 2]))
+  for n in 0..size {
+    map.write(placeholders[n % 100], n)
+    map.put(n * 7 % 102, n)
+    check(map.read(n % 102).size <= 4 and map.write_count() <= 202, "old writes are discarded")
+  }
+}
+
+fn timed<E>(name: Str, run: fn() fails E) fails E {
+  start = Clock.monotonic()
+  run()
+  Console.print("{name}: {Clock.monotonic() - start}")
+}
+
+fn main() {
+  size = match Env.args() {
+    [text] => Size.of(text.to_int() else -1) else panic("the argument has to be a size")
+    else => 200_000
+  }
+
+  timed("one crowded key", () => one_crowded_key(size))
+  timed("one wide placeholder", () => one_wide_placeholder(size))
+  timed("steady turnover", () => steady_turnover(size))
+}
