@@ -33,6 +33,10 @@ pub fn Condition.misses(self) -> [Placeholder] { @contenders[..@position] }
 
 // Whether the condition holds, given a test of whether a placeholder is the key that was read.
 pub fn Condition.holds(self, is_the_key: fn(Placeholder) -> Bool) -> Bool {
+  claim result
+    == ((if @hit() is some(hit) { is_the_key(hit) } else { true })
+      and every miss in @misses() { not is_the_key(miss) })
+
   if @hit() is some(hit) and not is_the_key(hit) { return false }
   not @misses().any(miss => is_the_key(miss))
 }
@@ -57,6 +61,13 @@ internal fn possibilities<V: Owned>(
   take values: List<V?>,
 ) -> List<Possibility<V>> {
   require values.size == contenders.size + 1
+
+  claim result.size == old values.size
+  claim every i, possibility in result {
+    identical(possibility.value, (old values)[i])
+      and possibility.condition.hit() == (old contenders).get(i)
+      and possibility.condition.misses() == (old contenders)[..i]
+  }
 
   shared_contenders = Frozen.of(contenders)
   var found = List<Possibility<V>>()

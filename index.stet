@@ -7,15 +7,34 @@ import ./answers { Placeholder }
 
 // A key with no writes has no entry, so that it takes no memory.
 internal type Index<K: Key + Copy + Owned> { by_key: Map<K, SortedMap<Int, Placeholder>> }
+  claim every _, timeline in @by_key { timeline.is_valid() }
 
-internal fn Index.new() -> Index<K> { Index { by_key: Map() } }
+internal fn Index.new() -> Index<K> {
+  claim every key: K {
+    every time: Int { result.at(key, time) is none }
+  }
+
+  Index { by_key: Map() }
+}
 
 internal fn Index.add(edit self, key: K, time: Int, placeholder: Placeholder) {
+  claim every k: K {
+    every t: Int {
+      @at(k, t) == if k == key and t == time { some(placeholder) } else { (old self).at(k, t) }
+    }
+  }
+
   edit timeline = @by_key.get_or_insert(key, SortedMap.new())
   _ = timeline.put(time, placeholder)
 }
 
 internal fn Index.remove(edit self, key: K, time: Int) {
+  claim every k: K {
+    every t: Int {
+      @at(k, t) == if k == key and t == time { none } else { (old self).at(k, t) }
+    }
+  }
+
   edit timeline = @by_key.get(key) else return
   _ = timeline.remove(time)
   if timeline.is_empty() { @by_key.swap_remove(key) }
@@ -23,14 +42,43 @@ internal fn Index.remove(edit self, key: K, time: Int) {
 
 // The placeholder of the key's oldest write, if that was made before `time`.
 internal fn Index.oldest_before(self, key: K, time: Int) -> Placeholder? {
+  claim if result is some(placeholder) {
+    any t in @times(key) { t < time and @at(key, t) == placeholder }
+  } else {
+    every t: Int { t >= time or @at(key, t) is none }
+  }
+
   timeline = try @by_key.get(key)
   oldest = try timeline.first()
   if oldest.key < time { oldest.value } else { none }
 }
 
 internal fn Index.newest_first(self, key: K) -> List<Placeholder> {
+  spec times = @times(key)
+
+  claim result.size == times.size
+  claim every i, placeholder in result { @at(key, times[i]) == placeholder }
+
   timeline = @by_key.get(key) else return []
   var placeholders = timeline.values()
   placeholders.reverse()
   placeholders
+}
+
+// The placeholder whose write to a key was made at this time.
+internal spec fn Index.at(self, key: K, time: Int) -> Placeholder? {
+  timeline = @by_key.get(key) else return none
+  timeline.get(time)
+}
+
+// The times of a key's writes, newest first.
+internal spec fn Index.times(self, key: K) -> [Int] {
+  claim every i in 0..result.size {
+    every j in 0..i { result[j] > result[i] }
+  }
+
+  claim every time: Int { @at(key, time) is none or result.has(time) }
+
+  timeline = @by_key.get(key) else return []
+  timeline.entries().map(entry => entry.key).reversed()
 }
