@@ -15,6 +15,18 @@ pub type UncertainMap<K: Key + Copy + Owned, V: Owned> {
   candidates: List<Set<K>>,
   writes: Writes<K, V>,
 }
+  claim every keys in @candidates { not keys.is_empty() }
+
+  // A pending write's placeholder isn't settled, and may be any key that the write reaches.
+  claim every p: Placeholder {
+    every key: K {
+      if @writes.write_at(p, key) is not none {
+        p.number < @candidates.size
+          and @candidates[p.number].size > 1
+          and @candidates[p.number].has(key)
+      }
+    }
+  }
 
 // A placeholder has to be some key, so a call that would leave it with none fails with this.
 pub data NoKeyLeft {}

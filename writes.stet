@@ -19,24 +19,92 @@ internal type Writes<K: Key + Copy + Owned, V: Owned> {
 
   // The time of the next write.
   internal readonly clock: Int,
+
+  // When each value in `certain` was written.
+  certain_times: ProofOnly<SpecMap<K, Int>>,
 }
+  claim @clock >= 0
+  claim every key: K {
+    @certain.has(key) == (@certain_time(key) >= 0) and -1 <= @certain_time(key) < @clock
+  }
+
+  // A write is kept only while it reaches some key.
+  claim every _, write in @pending { not write.reach.is_empty() and write.time < @clock }
+
+  // The index lists just the pending writes, under the keys that they reach.
+  claim every placeholder, write in @pending {
+    every key in write.reach {
+      @index.at(key, write.time) == placeholder and @certain_time(key) < write.time
+    }
+  }
+  claim every key: K {
+    every time: Int {
+      if @index.at(key, time) is some(placeholder) {
+        @pending.get(placeholder) is some(write) and write.time == time and write.reach.has(key)
+      }
+    }
+  }
 
 internal fn Writes.new() -> Writes<K, V> {
-  Writes { certain: Map(), pending: Map(), index: Index.new(), clock: 0 }
+  claim result.clock == 0 and result.certain.is_empty() and result.pending.is_empty()
+
+  Writes {
+    certain: Map(),
+    pending: Map(),
+    index: Index.new(),
+    clock: 0,
+    certain_times: proof_only(SpecMap<K, Int>()),
+  }
 }
 
 internal fn Writes.add_certain(edit self, key: K, take value: V) {
+  claim @clock == old @clock + 1
+  claim @made_certain(old self, key, old @clock, old value)
+  claim every p: Placeholder {
+    every k: K {
+      identical(@write_at(p, k), if k == key { none } else { (old self).write_at(p, k) })
+    }
+  }
+
   @hide_before(key, @clock)
+  @certain_times = proof_only(@certain_times.with_entry(key, @clock))
   @certain[key] = value
   @clock += 1
 }
 
 internal fn Writes.add_pending(edit self, placeholder: Placeholder, keys: Set<K>, take value: V) {
+  require not keys.is_empty()
+
+  claim @clock == old @clock + 1 and @kept_certain(old self)
+  claim every p: Placeholder {
+    every k: K {
+      identical(
+        @write_at(p, k),
+        if p != placeholder {
+          (old self).write_at(p, k)
+        } else if keys.has(k) {
+          some(Stamped { time: old @clock, value: old value })
+        } else {
+          none
+        },
+      )
+    }
+  }
+
   _ = @remove_pending(placeholder)
+  spec before = @index
 
   // A plain copy of the set would include the room for all the keys that it has ever had.
   var reach = Set<K>()
   for key in keys {
+    invariant every k: K { reach.has(k) == (keys.has(k) and not _rest.has(k)) }
+    invariant every k: K {
+      every t: Int {
+        @index.at(k, t)
+          == if reach.has(k) and t == @clock { some(placeholder) } else { before.at(k, t) }
+      }
+    }
+
     reach.add(key)
     @index.add(key, @clock, placeholder)
   }
@@ -47,6 +115,16 @@ internal fn Writes.add_pending(edit self, placeholder: Placeholder, keys: Set<K>
 
 // Takes a key out of the reach of a placeholder's write, and discards the write if it was the last.
 internal fn Writes.withdraw(edit self, placeholder: Placeholder, key: K) {
+  claim @clock == old @clock and @kept_certain(old self)
+  claim every p: Placeholder {
+    every k: K {
+      identical(
+        @write_at(p, k),
+        if p == placeholder and k == key { none } else { (old self).write_at(p, k) },
+      )
+    }
+  }
+
   edit write = @pending.get(placeholder) else return
   if not write.reach.swap_remove(key) { return }
   @index.remove(key, write.time)
@@ -56,19 +134,72 @@ internal fn Writes.withdraw(edit self, placeholder: Placeholder, key: K) {
 // Makes a placeholder's write certain, now that `key` is the only one left in its reach. The write
 // keeps its place in the order, so it hides the older writes to that key but not the newer ones.
 internal fn Writes.confirm(edit self, placeholder: Placeholder, key: K) {
+  proved require every k: K { k == key or @write_at(placeholder, k) is none }
+
+  claim @clock == old @clock
+  claim if (old self).write_at(placeholder, key) is some(confirmed) {
+    @made_certain(old self, key, confirmed.time, confirmed.value)
+  } else {
+    @kept_certain(old self)
+  }
+
+  claim @hid_before(old self, key, (old self).time_of(placeholder) + 1)
+
   write = @remove_pending(placeholder) else return
+  prove write.reach.has(write.reach.key_at(0))
+  prove (old self).write_at(placeholder, write.reach.key_at(0)) is not none
+  prove write.reach.has(key)
+  prove every _, other in @pending { not other.reach.has(key) or other.time != write.time }
   @hide_before(key, write.time)
+  prove every p, other in @pending {
+    not other.reach.has(key) or (@write_at(p, key) is not none and other.time > write.time)
+  }
+
+  @certain_times = proof_only(@certain_times.with_entry(key, write.time))
   @certain[key] = write.value
 }
 
 // Withdraws from a key all the pending writes that were made before `time`.
 fn Writes.hide_before(edit self, key: K, time: Int) {
-  while @index.oldest_before(key, time) is some(placeholder) { @withdraw(placeholder, key) }
+  claim @clock == old @clock and @kept_certain(old self)
+  claim @hid_before(old self, key, time)
+
+  while @index.oldest_before(key, time) is some(placeholder) {
+    invariant @clock == old @clock and @kept_certain(old self)
+    invariant every p: Placeholder {
+      every k: K {
+        identical(@write_at(p, k), (old self).write_at(p, k))
+          or (k == key and (old self).is_before(p, k, time) and @write_at(p, k) is none)
+      }
+    }
+
+    @withdraw(placeholder, key)
+  }
 }
 
 fn Writes.remove_pending(edit self, placeholder: Placeholder) -> Pending<K, V>? {
+  claim @clock == old @clock and @kept_certain(old self)
+  claim identical(result, (old @pending).get(placeholder))
+  claim every p: Placeholder {
+    identical(@pending.get(p), if p == placeholder { none } else { (old @pending).get(p) })
+  }
+
   write = try @pending.swap_remove(placeholder)
-  for key in write.reach { @index.remove(key, write.time) }
+  for key in write.reach {
+    invariant every k: K {
+      every t: Int {
+        @index.at(k, t)
+          == if t == write.time and write.reach.has(k) and not _rest.has(k) {
+            none
+          } else {
+            (old @index).at(k, t)
+          }
+      }
+    }
+
+    @index.remove(key, write.time)
+  }
+
   write
 }
 
@@ -76,6 +207,8 @@ internal fn Writes.read<K: Key + Copy + Owned, V: Owned + Copy>(
   self,
   key: K,
 ) -> List<Possibility<V>> {
+  claim @is_answer(key, result)
+
   contenders = @index.newest_first(key)
   var values: List<V?> = contenders.map(placeholder => some(@pending[placeholder].value))
   values.push(@certain.get(key))
@@ -83,7 +216,93 @@ internal fn Writes.read<K: Key + Copy + Owned, V: Owned + Copy>(
 }
 
 internal fn Writes.keys(self) -> Set<K> {
+  claim every key: K {
+    result.has(key) == (@certain.has(key) or any _, write in @pending { write.reach.has(key) })
+  }
+
   var keys = Set.of(@certain.keys())
-  for _, write in @pending { keys.add_all(write.reach) }
+  for _, write in @pending {
+    invariant every key: K {
+      keys.has(key)
+        == (@certain.has(key)
+          or any p, done in @pending { not _rest.has(p) and done.reach.has(key) })
+    }
+
+    keys.add_all(write.reach)
+  }
+
   keys
+}
+
+// The claims above are written in these terms.
+
+internal data Stamped<V: Owned> { time: Int, value: V }
+
+// A placeholder's pending write, if the key might hold it.
+internal spec fn Writes.write_at(self, placeholder: Placeholder, key: K) -> Stamped<V>? {
+  write = @pending.get(placeholder) else return none
+  if write.reach.has(key) { Stamped { time: write.time, value: write.value } } else { none }
+}
+
+internal spec fn Writes.is_before(self, placeholder: Placeholder, key: K, time: Int) -> Bool {
+  @write_at(placeholder, key) is some(write) and write.time < time
+}
+
+// When a key's certain value was written, or -1 if it has none.
+internal spec fn Writes.certain_time(self, key: K) -> Int { @certain_times.get(key) else -1 }
+
+internal spec fn Writes.kept_certain(self, before: Writes<K, V>) -> Bool {
+  identical(@certain, before.certain) and identical(@certain_times, before.certain_times)
+}
+
+// Whether `key` lost the pending writes from before `time`, and nothing else changed among them.
+internal spec fn Writes.hid_before(self, before: Writes<K, V>, key: K, time: Int) -> Bool {
+  every p: Placeholder {
+    every k: K {
+      if k == key and before.is_before(p, k, time) {
+        @write_at(p, k) is none
+      } else {
+        identical(@write_at(p, k), before.write_at(p, k))
+      }
+    }
+  }
+}
+
+// Whether `key` got this certain value, and the other keys kept theirs.
+internal spec fn Writes.made_certain(
+  self,
+  before: Writes<K, V>,
+  key: K,
+  time: Int,
+  value: V,
+) -> Bool {
+  (every k: K {
+    @certain_time(k) == if k == key { time } else { before.certain_time(k) }
+  })
+    and every k: K {
+      identical(@certain.get(k), if k == key { some(value) } else { before.certain.get(k) })
+    }
+}
+
+// Whether these are the pending writes that reach a key, newest first, and then its certain value.
+internal spec fn Writes.is_answer(self, key: K, answer: [Possibility<V>]) -> Bool {
+  last = answer.last() else return false
+  contenders = last.condition.misses()
+  answer.size == contenders.size + 1
+    and identical(last.value, @certain.get(key))
+    and (every i, possibility in answer {
+      possibility.condition.hit() == contenders.get(i)
+        and possibility.condition.misses() == contenders[..i]
+    })
+    and (every i, p in contenders {
+      @write_at(p, key) is some(write) and identical(answer[i].value, some(write.value))
+    })
+    and (every i, p in contenders {
+      every j in 0..i { @time_of(contenders[j]) > @time_of(p) }
+    })
+    and every p: Placeholder { @write_at(p, key) is none or contenders.has(p) }
+}
+
+internal spec fn Writes.time_of(self, placeholder: Placeholder) -> Int {
+  @pending.get(placeholder)?.time else -1
 }
