@@ -4,6 +4,7 @@
 pub module
 
 import ./answers
+import ./history { Target, Write }
 import ./writes { Writes }
 
 pub type Placeholder = answers.Placeholder
@@ -14,16 +15,44 @@ pub type UncertainMap<K: Key + Copy + Owned, V: Owned> {
   // The keys that each placeholder may still be, by its number.
   candidates: List<Set<K>>,
   writes: Writes<K, V>,
+
+  // Every write, by its time. Only proofs see this, so it takes no memory.
+  history: ProofOnly<List<Write<K, V>>>,
 }
   claim every keys in @candidates { not keys.is_empty() }
+  claim @history.size == @writes.clock
+  claim every write in @history {
+    if write.target is :through(p) { p.number < @candidates.size }
+  }
 
-  // A pending write's placeholder isn't settled, and may be any key that the write reaches.
+  // A pending write was really made, through a placeholder that isn't settled and may be any key
+  // that the write reaches.
   claim every p: Placeholder {
     every key: K {
-      if @writes.write_at(p, key) is not none {
-        p.number < @candidates.size
+      if @writes.write_at(p, key) is some(write) {
+        @may_be(:through(p), key)
           and @candidates[p.number].size > 1
-          and @candidates[p.number].has(key)
+          and identical(
+            @history.get(write.time),
+            some(Write { target: :through(p), value: write.value }),
+          )
+      }
+    }
+  }
+
+  // A certain value was really written, and can't have gone to another key.
+  claim every key: K {
+    if @history.get(@writes.certain_time(key)) is some(write) {
+      @must_be(write.target, key) and identical(@writes.certain.get(key), some(write.value))
+    }
+  }
+
+  // No write is lost: if one may have gone to a key since its certain value, then it's pending
+  // there, or a later one through the same placeholder is.
+  claim every time, write in @history {
+    every key: K {
+      if time > @writes.certain_time(key) and @may_be(write.target, key) {
+        write.target is :through(p) and @writes.write_at(p, key) is some(kept) and kept.time >= time
       }
     }
   }
@@ -36,12 +65,25 @@ NoKeyLeft is Shown {
 }
 
 pub fn UncertainMap.new() -> UncertainMap<K, V> {
-  UncertainMap { candidates: [], writes: Writes.new() }
+  claim result.candidates.is_empty() and result.history.is_empty()
+
+  UncertainMap { candidates: [], writes: Writes.new(), history: proof_only([]) }
 }
 
 // Makes a placeholder that may be any of these keys, whatever the other placeholders are. A key
 // that's repeated counts once. It fails if there are no keys.
 pub fn UncertainMap.placeholder(edit self, keys: [K]) -> Placeholder fails NoKeyLeft {
+  claim fails == keys.is_empty()
+  claim identical(@history, old @history) and identical(@writes, old @writes)
+  claim if succeeds {
+    result.number == old @candidates.size
+      and @candidates.size == result.number + 1
+      and identical(@candidates[..result.number], old @candidates)
+      and every key: K { @candidates[result.number].has(key) == keys.has(key) }
+  } else {
+    identical(@candidates, old @candidates)
+  }
+
   if keys.is_empty() { fail NoKeyLeft {} }
   @candidates.push(Set.of(keys))
   Placeholder.numbered(@candidates.size - 1)
@@ -58,18 +100,37 @@ pub fn UncertainMap.possible_keys(self, placeholder: Placeholder) -> read Set<K>
 pub fn UncertainMap.settled_key(self, placeholder: Placeholder) -> K? {
   require placeholder.number < @candidates.size
 
+  claim (result is not none) == (@candidates[placeholder.number].size == 1)
+  claim if result is some(key) {
+    @may_be(:through(placeholder), key) and @must_be(:through(placeholder), key)
+  }
+
   keys = @candidates[placeholder.number]
   if keys.size == 1 { keys.key_at(0) } else { none }
 }
 
 // Writes to a key that's known.
-pub fn UncertainMap.put(edit self, key: K, take value: V) { @writes.add_certain(key, value) }
+pub fn UncertainMap.put(edit self, key: K, take value: V) {
+  claim identical(@history, old @history + [Write { target: :known(key), value: old value }])
+  claim identical(@candidates, old @candidates)
+
+  @history = proof_only(@history + [Write { target: :known(key), value }])
+  @writes.add_certain(key, value)
+}
 
 // Writes to whichever key the placeholder turns out to be.
 pub fn UncertainMap.write(edit self, placeholder: Placeholder, take value: V) {
   require placeholder.number < @candidates.size
 
-  match @settled_key(placeholder) {
+  claim identical(
+    @history,
+    old @history + [Write { target: :through(placeholder), value: old value }],
+  )
+  claim identical(@candidates, old @candidates)
+
+  settled = @settled_key(placeholder)
+  @history = proof_only(@history + [Write { target: :through(placeholder), value }])
+  match settled {
     some(key) => @writes.add_certain(key, value)
     none => @writes.add_pending(placeholder, @candidates[placeholder.number], value)
   }
@@ -80,9 +141,19 @@ pub fn UncertainMap.write(edit self, placeholder: Placeholder, take value: V) {
 pub fn UncertainMap.narrow(edit self, placeholder: Placeholder, keys: [K]) fails NoKeyLeft {
   require placeholder.number < @candidates.size
 
+  claim fails == not keys.any(key => (old self).may_be(:through(placeholder), key))
+  claim if succeeds {
+    @narrowed(old self, placeholder, key => keys.has(key))
+  } else {
+    identical(self, old self)
+  }
+
   if not keys.any(key => @candidates[placeholder.number].has(key)) { fail NoKeyLeft {} }
   allowed = Set.of(keys)
-  for key in @candidates[placeholder.number].keys() {
+  before = @candidates[placeholder.number].keys()
+  for at, key in before {
+    invariant @narrowed(old self, placeholder, k => keys.has(k) or not before[..at].has(k))
+
     if not allowed.has(key) { @rule_out(placeholder, key) }
   }
 }
@@ -91,12 +162,26 @@ pub fn UncertainMap.narrow(edit self, placeholder: Placeholder, keys: [K]) fails
 pub fn UncertainMap.settle(edit self, placeholder: Placeholder, key: K) fails NoKeyLeft {
   require placeholder.number < @candidates.size
 
+  claim fails == not (old self).may_be(:through(placeholder), key)
+  claim if succeeds {
+    @narrowed(old self, placeholder, k => k == key)
+  } else {
+    identical(self, old self)
+  }
+
   @narrow(placeholder, [key])
 }
 
 // Says that a placeholder isn't this key. If it's the only one left, it fails and changes nothing.
 pub fn UncertainMap.rule_out(edit self, placeholder: Placeholder, key: K) fails NoKeyLeft {
   require placeholder.number < @candidates.size
+
+  claim fails == (old self).must_be(:through(placeholder), key)
+  claim if succeeds {
+    @narrowed(old self, placeholder, k => k != key)
+  } else {
+    identical(self, old self)
+  }
 
   edit keys = @candidates[placeholder.number]
   if not keys.has(key) { return }
@@ -130,3 +215,34 @@ pub fn UncertainMap.to_map<K: Key + Copy + Owned, V: Owned + Copy>(self) -> Map<
 
 // The number of writes that are being kept, each of which some key might hold.
 pub fn UncertainMap.write_count(self) -> Int { @writes.certain.size + @writes.pending.size }
+
+// The claims above are written in these terms.
+
+spec fn UncertainMap.may_be(self, target: Target<K>, key: K) -> Bool {
+  match target {
+    :known(known) => known == key
+    :through(p) => p.number < @candidates.size and @candidates[p.number].has(key)
+  }
+}
+
+spec fn UncertainMap.must_be(self, target: Target<K>, key: K) -> Bool {
+  every other: K { other == key or not @may_be(target, other) }
+}
+
+// Whether one placeholder kept just the keys that pass a test, and the others and the history of
+// writes are as they were.
+spec fn UncertainMap.narrowed(
+  self,
+  before: UncertainMap<K, V>,
+  placeholder: Placeholder,
+  is_kept: fn(K) -> Bool,
+) -> Bool {
+  identical(@history, before.history)
+    and @candidates.size == before.candidates.size
+    and every number, keys in @candidates {
+      every key: K {
+        keys.has(key)
+          == (before.candidates[number].has(key) and (number != placeholder.number or is_kept(key)))
+      }
+    }
+}
