@@ -3,8 +3,10 @@
 
 pub module
 
+part proofs/lemmas
+
 import ./answers
-import ./history { Target, Write }
+import ./history { Target, Write, last_write_to, ordinary_map }
 import ./writes { Writes }
 
 pub type Placeholder = answers.Placeholder
@@ -201,6 +203,14 @@ pub fn UncertainMap.read<K: Key + Copy + Owned, V: Owned + Copy>(
   self,
   key: K,
 ) -> List<Possibility<V>> {
+  claim every world: List<K> {
+    if @allows(world) {
+      picks_out(result, key, world, ordinary_map(@history, world).get(key))
+    }
+  } by {
+    if @allows(world) { answer_is_true(self, key, result, world) }
+  }
+
   @writes.read(key)
 }
 
@@ -210,6 +220,18 @@ pub fn UncertainMap.keys(self) -> Set<K> { @writes.keys() }
 // Returns the contents as an ordinary map, or none while a write to an unknown key is being kept.
 // It's never none once every placeholder is settled.
 pub fn UncertainMap.to_map<K: Key + Copy + Owned, V: Owned + Copy>(self) -> Map<K, V>? {
+  claim if every keys in @candidates { keys.size == 1 } { result is not none }
+  claim every world: List<K> {
+    every key: K {
+      if result is some(contents) and @allows(world) {
+        identical(contents.get(key), ordinary_map(@history, world).get(key))
+      }
+    }
+  } by {
+    if @allows(world) { last_write_is_kept(self, key, world) }
+  }
+
+  prove every p, write in @writes.pending { @writes.write_at(p, write.reach.key_at(0)) is not none }
   if @writes.pending.is_empty() { @writes.certain } else { none }
 }
 
@@ -217,6 +239,29 @@ pub fn UncertainMap.to_map<K: Key + Copy + Owned, V: Owned + Copy>(self) -> Map<
 pub fn UncertainMap.write_count(self) -> Int { @writes.certain.size + @writes.pending.size }
 
 // The claims above are written in these terms.
+
+// Whether a world gives each placeholder one of its possible keys.
+spec fn UncertainMap.allows(self, world: [K]) -> Bool {
+  world.size == @candidates.size and every number, keys in @candidates { keys.has(world[number]) }
+}
+
+spec fn holds_in<K: Key + Copy + Owned>(condition: Condition, key: K, world: [K]) -> Bool {
+  (if condition.hit() is some(hit) { world.get(hit.number) == key } else { true })
+    and every miss in condition.misses() { world.get(miss.number) != key }
+}
+
+// Whether exactly one condition holds in a world, and it's the one for the true value.
+spec fn picks_out<K: Key + Copy + Owned, V: Owned>(
+  answer: [Possibility<V>],
+  key: K,
+  world: [K],
+  truth: V?,
+) -> Bool {
+  any i, possibility in answer {
+    identical(possibility.value, truth)
+      and every j, other in answer { holds_in(other.condition, key, world) == (j == i) }
+  }
+}
 
 spec fn UncertainMap.may_be(self, target: Target<K>, key: K) -> Bool {
   match target {
