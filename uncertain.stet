@@ -211,6 +211,14 @@ pub fn UncertainMap.read<K: Key + Copy + Owned, V: Owned + Copy>(
     if @allows(world) { answer_is_true(self, key, result, world) }
   }
 
+  claim every possibility in result {
+    any world: List<K> {
+      @allows(world) and holds_in(possibility.condition, key, world)
+    }
+  } by {
+    possibility_can_happen(self, key, result, possibility)
+  }
+
   @writes.read(key)
 }
 
@@ -238,11 +246,33 @@ pub fn UncertainMap.to_map<K: Key + Copy + Owned, V: Owned + Copy>(self) -> Map<
 // The number of writes that are being kept, each of which some key might hold.
 pub fn UncertainMap.write_count(self) -> Int { @writes.certain.size + @writes.pending.size }
 
+// A write is kept only while some key could still hold it.
+proof fn kept_writes_matter<K: Key + Copy + Owned, V: Owned>(map: UncertainMap<K, V>) {
+  claim every key, _ in map.writes.certain {
+    map.can_be_seen(key, map.writes.certain_time(key))
+  } by {
+    certain_can_be_seen(map, key)
+  }
+
+  claim every p, write in map.writes.pending {
+    any key in write.reach { map.can_be_seen(key, write.time) }
+  } by {
+    pending_can_be_seen(map, write.reach.key_at(0), p)
+  }
+}
+
 // The claims above are written in these terms.
 
 // Whether a world gives each placeholder one of its possible keys.
 spec fn UncertainMap.allows(self, world: [K]) -> Bool {
   world.size == @candidates.size and every number, keys in @candidates { keys.has(world[number]) }
+}
+
+// Whether there's a world in which a key ends up holding the write that was made at this time.
+spec fn UncertainMap.can_be_seen(self, key: K, time: Int) -> Bool {
+  any world: List<K> {
+    @allows(world) and last_write_to(key, @history, world) == time
+  }
 }
 
 spec fn holds_in<K: Key + Copy + Owned>(condition: Condition, key: K, world: [K]) -> Bool {

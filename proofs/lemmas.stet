@@ -60,3 +60,64 @@ proof fn answer_is_true<K: Key + Copy + Owned, V: Owned>(
     cases first < contenders.size
   }
 }
+
+// One of a set's keys, which isn't `key` if there's a choice.
+spec fn other_than<K: Key + Copy + Owned>(key: K, keys: Set<K>) -> K {
+  claim keys.is_empty() or keys.has(result)
+  claim keys.size <= 1 or result != key
+
+  if keys.is_empty() { return key }
+  if keys.size > 1 and keys.key_at(0) == key { keys.key_at(1) } else { keys.key_at(0) }
+}
+
+// A world in which `hit` is the key, and no other unsettled placeholder is.
+spec fn world_where<K: Key + Copy + Owned, V: Owned>(
+  map: UncertainMap<K, V>,
+  key: K,
+  hit: Placeholder?,
+) -> [K] {
+  require if hit is some(p) { map.writes.write_at(p, key) is not none }
+
+  claim map.allows(result)
+  claim every p: Placeholder {
+    if map.writes.write_at(p, key) is not none { (result[p.number] == key) == (hit == p) }
+  }
+
+  all_miss = map.candidates.map(keys => other_than(key, keys))
+  if hit is some(p) { all_miss.with_item_at(p.number, key) } else { all_miss }
+}
+
+proof fn possibility_can_happen<K: Key + Copy + Owned, V: Owned>(
+  map: UncertainMap<K, V>,
+  key: K,
+  answer: [Possibility<V>],
+  possibility: Possibility<V>,
+) {
+  require map.writes.is_answer(key, answer)
+  require any each in answer { identical(each, possibility) }
+
+  claim any world: List<K> {
+    map.allows(world) and holds_in(possibility.condition, key, world)
+  }
+
+  world = world_where(map, key, possibility.condition.hit())
+  prove map.allows(world) and holds_in(possibility.condition, key, world)
+}
+
+proof fn certain_can_be_seen<K: Key + Copy + Owned, V: Owned>(map: UncertainMap<K, V>, key: K) {
+  claim map.can_be_seen(key, map.writes.certain_time(key))
+
+  last_write_is_kept(map, key, world_where(map, key, none))
+}
+
+proof fn pending_can_be_seen<K: Key + Copy + Owned, V: Owned>(
+  map: UncertainMap<K, V>,
+  key: K,
+  p: Placeholder,
+) {
+  require map.writes.write_at(p, key) is not none
+
+  claim map.can_be_seen(key, map.writes.time_of(p))
+
+  last_write_is_kept(map, key, world_where(map, key, p))
+}
