@@ -247,7 +247,7 @@ pub fn UncertainMap.to_map<K: Key + Copy + Owned, V: Owned + Copy>(self) -> Map<
 pub fn UncertainMap.write_count(self) -> Int { @writes.certain.size + @writes.pending.size }
 
 // A write is kept only while some key could still hold it.
-proof fn kept_writes_matter<K: Key + Copy + Owned, V: Owned>(map: UncertainMap<K, V>) {
+pub proof fn kept_writes_matter<K: Key + Copy + Owned, V: Owned>(map: UncertainMap<K, V>) {
   claim every key, _ in map.writes.certain {
     map.can_be_seen(key, map.writes.certain_time(key))
   } by {
