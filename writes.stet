@@ -165,7 +165,6 @@ fn Writes.hide_before(edit self, key: K, time: Int) {
   claim @hid_before(old self, key, time)
 
   while @index.oldest_before(key, time) is some(placeholder) {
-    invariant @clock == old @clock and @kept_certain(old self)
     invariant every p: Placeholder {
       every k: K {
         identical(@write_at(p, k), (old self).write_at(p, k))

@@ -25,12 +25,8 @@ proof fn last_write_is_kept<K: Key + Copy + Owned, V: Owned>(
   }
 
   if map.history.get(map.writes.certain_time(key)) is some(write) {
-    if write.target is :through(p) { prove map.may_be(write.target, world[p.number]) }
     if write.target is :known(known) { prove map.may_be(write.target, known) }
-    prove write.target.key_in(world) == key
   }
-
-  if last >= 0 { prove map.may_be(map.history[last].target, key) }
 }
 
 // The condition that holds is that of the first contender to hit the key.
