@@ -35,6 +35,8 @@ internal fn Index.remove(edit self, key: K, time: Int) {
     }
   }
 
+  claim (old self).at(key, time) is none or @times(key).size < (old self).times(key).size
+
   edit timeline = @by_key.get(key) else return
   _ = timeline.remove(time)
   if timeline.is_empty() { @by_key.swap_remove(key) }

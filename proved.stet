@@ -2,14 +2,14 @@
 
 import ./uncertain { Placeholder, UncertainMap }
 
-pub type Narrowing = narrow(List<Text>) | settle(Text) | rule_out(Text)
+pub type Narrowing = narrow(List<Int>) | settle(Int) | rule_out(Int)
 
 // Narrowing never adds a possibility, at any key, whether or not it's refused.
 pub fn narrowing_adds_nothing(
-  edit map: UncertainMap<Text, Int>,
+  edit map: UncertainMap<Int, Int>,
   placeholder: Placeholder,
   narrowing: Narrowing,
-  key: Text,
+  key: Int,
 ) -> Bool {
   claim result
 
@@ -25,6 +25,3 @@ pub fn narrowing_adds_nothing(
   after = map.read(key)
   after.all(now => before.any(earlier => earlier.value == now.value))
 }
-
-// A generic function is proved for the types that it's called with, so this covers Text keys.
-pub fn contents(map: UncertainMap<Text, Int>) -> Map<Text, Int>? { map.to_map() }

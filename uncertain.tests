@@ -1,3 +1,6 @@
+import sim
+import tasks
+
 type Variables = UncertainMap<Text, Int>
 
 fn shown(map: Variables, key: Str) -> List<Text> {
@@ -153,4 +156,14 @@ test "a placeholder needn't be settled if its write no longer matters" {
   map.put("x", 2)
   map.put("y", 3)
   expect map.to_map() == Map<Text, Int>.of_pairs([("x", 2), ("y", 3)])
+}
+
+test "a placeholder that the map hasn't made yet is a caller's mistake" {
+  sim.allow_panics(1)
+  var other = Variables.new()
+  stranger = other.placeholder(["x", "y"])
+  expect tasks.isolated(() => {
+    var map = Variables.new()
+    map.write(stranger, 1)
+  }) fails tasks.StopReport { .. }
 }

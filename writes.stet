@@ -125,6 +125,9 @@ internal fn Writes.withdraw(edit self, placeholder: Placeholder, key: K) {
     }
   }
 
+  claim (old self).write_at(placeholder, key) is none
+    or @index.times(key).size < (old @index).times(key).size
+
   edit write = @pending.get(placeholder) else return
   if not write.reach.swap_remove(key) { return }
   @index.remove(key, write.time)
@@ -163,8 +166,10 @@ internal fn Writes.confirm(edit self, placeholder: Placeholder, key: K) {
 fn Writes.hide_before(edit self, key: K, time: Int) {
   claim @clock == old @clock and @kept_certain(old self)
   claim @hid_before(old self, key, time)
+  claim terminates
 
   while @index.oldest_before(key, time) is some(placeholder) {
+    decreases @index.times(key).size
     invariant every p: Placeholder {
       every k: K {
         identical(@write_at(p, k), (old self).write_at(p, k))
