@@ -13,3 +13,10 @@
 5. Once every placeholder is settled, the contents equal those of an ordinary map given the same writes in order.
 6. A write is kept only while some key could still hold it.
 7. A narrowing that would leave a placeholder with no key is refused, and changes nothing.
+
+## Other rules
+- A key that's repeated in a placeholder's list counts once, and a placeholder with one key is settled from the start.
+- Ruling out a key that the placeholder already couldn't be does nothing.
+- A placeholder can be written through any number of times, before or after it's settled.
+- A write keeps its place in the order when its placeholder is settled. It doesn't become the newest.
+- `keys`, `possible_keys` and `to_map` promise no order.
