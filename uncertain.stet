@@ -97,6 +97,8 @@ pub fn UncertainMap.placeholder(edit self, keys: [K]) -> Placeholder fails NoKey
 pub fn UncertainMap.possible_keys(self, placeholder: Placeholder) -> read Set<K> {
   require placeholder.number < @candidates.size
 
+  claim every key: K { result.has(key) == @may_be(:through(placeholder), key) }
+
   @candidates[placeholder.number]
 }
 
@@ -225,7 +227,13 @@ pub fn UncertainMap.read<K: Key + Copy + Owned, V: Owned + Copy>(
 }
 
 // The keys that might hold a value, in no particular order.
-pub fn UncertainMap.keys(self) -> Set<K> { @writes.keys() }
+pub fn UncertainMap.keys(self) -> Set<K> {
+  claim every key: K { result.has(key) == @might_hold_a_value(key) } by {
+    value_needs_a_kept_write(self, key)
+  }
+
+  @writes.keys()
+}
 
 // Returns the contents as an ordinary map, or none while a write to an unknown key is being kept.
 // It's never none once every placeholder is settled.
@@ -268,6 +276,11 @@ pub proof fn kept_writes_matter<K: Key + Copy + Owned, V: Owned>(map: UncertainM
 // Whether a world gives each placeholder one of its possible keys.
 spec fn UncertainMap.allows(self, world: [K]) -> Bool {
   world.size == @candidates.size and every number, keys in @candidates { keys.has(world[number]) }
+}
+
+// Whether there's a world in which the ordinary map has a key.
+spec fn UncertainMap.might_hold_a_value(self, key: K) -> Bool {
+  any world: List<K> { @allows(world) and ordinary_map(@history, world).has(key) }
 }
 
 // Whether there's a world in which a key ends up holding the write that was made at this time.

@@ -117,3 +117,27 @@ proof fn pending_can_be_seen<K: Key + Copy + Owned, V: Owned>(
 
   last_write_is_kept(map, key, world_where(map, key, p))
 }
+
+proof fn value_needs_a_kept_write<K: Key + Copy + Owned, V: Owned>(
+  map: UncertainMap<K, V>,
+  key: K,
+) {
+  claim map.might_hold_a_value(key)
+    == (map.writes.certain.has(key) or any _, write in map.writes.pending { write.reach.has(key) })
+
+  prove every world: List<K> {
+    if map.allows(world) and ordinary_map(map.history, world).has(key) {
+      map.writes.certain.has(key) or any _, write in map.writes.pending { write.reach.has(key) }
+    }
+  } by {
+    last_write_is_kept(map, key, world)
+  }
+
+  prove every p, write in map.writes.pending {
+    if write.reach.has(key) { map.might_hold_a_value(key) }
+  } by {
+    last_write_is_kept(map, key, world_where(map, key, p))
+  }
+
+  last_write_is_kept(map, key, world_where(map, key, none))
+}
