@@ -239,6 +239,11 @@ pub fn UncertainMap.keys(self) -> Set<K> {
 // It's never none once every placeholder is settled.
 pub fn UncertainMap.to_map<K: Key + Copy + Owned, V: Owned + Copy>(self) -> Map<K, V>? {
   claim if every keys in @candidates { keys.size == 1 } { result is not none }
+  claim (result is none)
+      == any time, write in @history { @is_unsettled(write.target) and @matters(time) } by {
+    unsettled_writes_are_pending(self)
+  }
+
   claim every world: List<K> {
     every key: K {
       if result is some(contents) and @allows(world) {
@@ -290,6 +295,11 @@ spec fn UncertainMap.can_be_seen(self, key: K, time: Int) -> Bool {
   }
 }
 
+// Whether there's a world in which some key ends up holding the write that was made at this time.
+spec fn UncertainMap.matters(self, time: Int) -> Bool {
+  any key: K { @can_be_seen(key, time) }
+}
+
 spec fn holds_in<K: Key + Copy + Owned>(condition: Condition, key: K, world: [K]) -> Bool {
   (if condition.hit() is some(hit) { world.get(hit.number) == key } else { true })
     and every miss in condition.misses() { world.get(miss.number) != key }
@@ -317,6 +327,10 @@ spec fn UncertainMap.may_be(self, target: Target<K>, key: K) -> Bool {
 
 spec fn UncertainMap.must_be(self, target: Target<K>, key: K) -> Bool {
   every other: K { other == key or not @may_be(target, other) }
+}
+
+spec fn UncertainMap.is_unsettled(self, target: Target<K>) -> Bool {
+  target is :through(p) and @candidates.get(p.number) is some(keys) and keys.size > 1
 }
 
 // Whether one placeholder kept just the keys that pass a test, and the others and the history of

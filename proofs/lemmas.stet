@@ -141,3 +141,54 @@ proof fn value_needs_a_kept_write<K: Key + Copy + Owned, V: Owned>(
 
   last_write_is_kept(map, key, world_where(map, key, none))
 }
+
+// The converse of `kept_writes_matter`.
+proof fn seen_write_is_kept<K: Key + Copy + Owned, V: Owned>(
+  map: UncertainMap<K, V>,
+  key: K,
+  time: Int,
+) {
+  require 0 <= time < map.history.size
+
+  claim if map.can_be_seen(key, time) {
+    time == map.writes.certain_time(key)
+      or (map.history[time].target is :through(p)
+        and map.writes.write_at(p, key) is some(write)
+        and write.time == time)
+  }
+
+  prove every world: List<K> {
+    if map.allows(world) and last_write_to(key, map.history, world) == time {
+      time == map.writes.certain_time(key)
+        or (map.history[time].target is :through(p)
+          and map.writes.write_at(p, key) is some(write)
+          and write.time == time)
+    }
+  } by {
+    last_write_is_kept(map, key, world)
+  }
+}
+
+proof fn unsettled_writes_are_pending<K: Key + Copy + Owned, V: Owned>(map: UncertainMap<K, V>) {
+  claim map.writes.pending.is_empty() == every time, write in map.history {
+    not (map.is_unsettled(write.target) and map.matters(time))
+  }
+
+  if map.writes.pending.is_empty() {
+    prove every time, write in map.history {
+      every key: K {
+        if map.is_unsettled(write.target) { not map.can_be_seen(key, time) }
+      }
+    } by {
+      seen_write_is_kept(map, key, time)
+      if write.target is :through(p) {
+        prove map.may_be(write.target, other_than(key, map.candidates[p.number]))
+      }
+    }
+  } else {
+    p = map.writes.pending.key_at(0)
+    write = map.writes.pending[p]
+    pending_can_be_seen(map, write.reach.key_at(0), p)
+    prove map.is_unsettled(map.history[write.time].target) and map.matters(write.time)
+  }
+}
