@@ -259,7 +259,13 @@ pub fn UncertainMap.to_map<K: Key + Copy + Owned, V: Owned + Copy>(self) -> Map<
 }
 
 // The number of writes that are being kept, each of which some key might hold.
-pub fn UncertainMap.write_count(self) -> Int { @writes.certain.size + @writes.pending.size }
+pub fn UncertainMap.write_count(self) -> Int {
+  claim result == range_list(0, @history.size).count(time => @matters(time)) by {
+    kept_writes_are_counted_once(self)
+  }
+
+  @writes.certain.size + @writes.pending.size
+}
 
 // A write is kept only while some key could still hold it.
 pub proof fn kept_writes_matter<K: Key + Copy + Owned, V: Owned>(map: UncertainMap<K, V>) {

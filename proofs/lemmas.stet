@@ -192,3 +192,89 @@ proof fn unsettled_writes_are_pending<K: Key + Copy + Owned, V: Owned>(map: Unce
     prove map.is_unsettled(map.history[write.time].target) and map.matters(write.time)
   }
 }
+
+// When each of the kept writes was made.
+spec fn kept_times<K: Key + Copy + Owned, V: Owned>(map: UncertainMap<K, V>) -> [Int] {
+  spec certain = map.writes.certain.keys().map(key => map.writes.certain_time(key))
+  spec pending = map.writes.pending.keys().map(p => map.writes.time_of(p))
+  certain + pending
+}
+
+proof fn kept_times_differ<K: Key + Copy + Owned, V: Owned>(map: UncertainMap<K, V>) {
+  claim kept_times(map).all_distinct(time => time)
+
+  prove every key, _ in map.writes.certain {
+    map.may_be(map.history[map.writes.certain_time(key)].target, key)
+      and not map.is_unsettled(map.history[map.writes.certain_time(key)].target)
+  } by {
+    last_write_is_kept(map, key, world_where(map, key, none))
+    target = map.history[map.writes.certain_time(key)].target
+    if target is :through(p) {
+      prove map.may_be(target, other_than(key, map.candidates[p.number]))
+    }
+  }
+
+  prove every p, write in map.writes.pending {
+    map.history.get(write.time) is some(made)
+      and made.target == :through(p)
+      and map.is_unsettled(made.target)
+  } by {
+    prove map.writes.write_at(p, write.reach.key_at(0)) is not none
+  }
+}
+
+proof fn kept_times_matter<K: Key + Copy + Owned, V: Owned>(map: UncertainMap<K, V>) {
+  claim every time in kept_times(map) { 0 <= time < map.history.size and map.matters(time) }
+
+  prove every key, _ in map.writes.certain { map.matters(map.writes.certain_time(key)) } by {
+    certain_can_be_seen(map, key)
+  }
+
+  prove every p, write in map.writes.pending { write.time >= 0 and map.matters(write.time) } by {
+    pending_can_be_seen(map, write.reach.key_at(0), p)
+  }
+}
+
+proof fn seen_time_is_kept<K: Key + Copy + Owned, V: Owned>(
+  map: UncertainMap<K, V>,
+  key: K,
+  time: Int,
+) {
+  require 0 <= time < map.history.size
+
+  claim if map.can_be_seen(key, time) { kept_times(map).has(time) }
+
+  seen_write_is_kept(map, key, time)
+  if time == map.writes.certain_time(key) {
+    at = map.writes.certain.keys().find(key) else -1
+    prove kept_times(map)[at] == time
+  } else if map.can_be_seen(key, time) and map.history[time].target is :through(p) {
+    at = map.writes.pending.keys().find(p) else -1
+    prove kept_times(map)[map.writes.certain.size + at] == time
+  }
+}
+
+// The kept times and the times that matter have no repeats, and each list holds all of the other.
+proof fn kept_writes_are_counted_once<K: Key + Copy + Owned, V: Owned>(map: UncertainMap<K, V>) {
+  claim map.writes.certain.size + map.writes.pending.size
+    == range_list(0, map.history.size).count(time => map.matters(time))
+
+  kept = kept_times(map)
+  mattering = range_list(0, map.history.size).filter(time => map.matters(time))
+  kept_times_differ(map)
+  kept_times_matter(map)
+  prove every time in 0..map.history.size {
+    every key: K {
+      if map.can_be_seen(key, time) { kept.has(time) }
+    }
+  } by {
+    seen_time_is_kept(map, key, time)
+  }
+
+  prove every time in kept { mattering.has(time) } by {
+    prove range_list(0, map.history.size)[time] == time
+  }
+
+  pigeonhole(kept, time => time, mattering)
+  pigeonhole(mattering, time => time, kept)
+}
