@@ -223,6 +223,30 @@ pub fn UncertainMap.read<K: Key + Copy + Owned, V: Owned + Copy>(
     possibility_can_happen(self, key, result, possibility)
   }
 
+  // Newest first, and no write twice: where an earlier possibility's condition holds, the key's
+  // last write is a later one.
+  claim every i, older in result {
+    every j in 0..i {
+      @stands_for_later_write(key, result[j].condition, older.condition)
+    }
+  } by {
+    earlier_possibility_is_newer(self, key, result, j, i)
+  }
+
+  // A condition asks only about placeholders that may be this key, and may be another.
+  claim every possibility in result {
+    if possibility.condition.hit() is some(hit) {
+      @may_be(:through(hit), key) and @is_unsettled(:through(hit))
+    }
+  }
+
+  // Its misses are the hits of the possibilities before it, in order. Only the last has no hit.
+  claim every i, possibility in result {
+    (possibility.condition.hit() is none) == (i == result.size - 1)
+      and possibility.condition.misses().size == i
+      and every j, miss in possibility.condition.misses() { result[j].condition.hit() == miss }
+  }
+
   @writes.read(key)
 }
 
@@ -304,6 +328,26 @@ spec fn UncertainMap.can_be_seen(self, key: K, time: Int) -> Bool {
 // Whether there's a world in which some key ends up holding the write that was made at this time.
 spec fn UncertainMap.matters(self, time: Int) -> Bool {
   any key: K { @can_be_seen(key, time) }
+}
+
+// Whether a key's last write is later in any world that meets `newer` than in any that meets
+// `older`.
+spec fn UncertainMap.stands_for_later_write(
+  self,
+  key: K,
+  newer: Condition,
+  older: Condition,
+) -> Bool {
+  every one: List<K> {
+    every other: List<K> {
+      if @allows(one)
+          and holds_in(newer, key, one)
+          and @allows(other)
+          and holds_in(older, key, other) {
+        last_write_to(key, @history, one) > last_write_to(key, @history, other)
+      }
+    }
+  }
 }
 
 spec fn holds_in<K: Key + Copy + Owned>(condition: Condition, key: K, world: [K]) -> Bool {

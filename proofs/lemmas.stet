@@ -57,6 +57,58 @@ proof fn answer_is_true<K: Key + Copy + Owned, V: Owned>(
   }
 }
 
+// Wherever a possibility's condition holds, the key's last write is the one that it was made from.
+proof fn condition_picks_its_write<K: Key + Copy + Owned, V: Owned>(
+  map: UncertainMap<K, V>,
+  key: K,
+  answer: [Possibility<V>],
+  i: Int,
+  world: [K],
+) {
+  require map.writes.is_answer(key, answer), 0 <= i < answer.size
+
+  claim if map.allows(world) and holds_in(answer[i].condition, key, world) {
+    last_write_to(key, map.history, world) == match answer[i].condition.hit() {
+      some(hit) => map.writes.time_of(hit)
+      none => map.writes.certain_time(key)
+    }
+  }
+
+  if map.allows(world) and holds_in(answer[i].condition, key, world) {
+    last_write_is_kept(map, key, world)
+    contenders = answer[answer.size - 1].condition.misses()
+    prove every j in 0..i { world.get(contenders[j].number) != key } by {
+      prove answer[i].condition.misses()[j] == contenders[j]
+    }
+  }
+}
+
+proof fn earlier_possibility_is_newer<K: Key + Copy + Owned, V: Owned>(
+  map: UncertainMap<K, V>,
+  key: K,
+  answer: [Possibility<V>],
+  j: Int,
+  i: Int,
+) {
+  require map.writes.is_answer(key, answer), 0 <= j < i < answer.size
+
+  claim map.stands_for_later_write(key, answer[j].condition, answer[i].condition)
+
+  prove every one: List<K> {
+    every other: List<K> {
+      if map.allows(one)
+          and holds_in(answer[j].condition, key, one)
+          and map.allows(other)
+          and holds_in(answer[i].condition, key, other) {
+        last_write_to(key, map.history, one) > last_write_to(key, map.history, other)
+      }
+    }
+  } by {
+    condition_picks_its_write(map, key, answer, j, one)
+    condition_picks_its_write(map, key, answer, i, other)
+  }
+}
+
 // One of a set's keys, which isn't `key` if there's a choice.
 spec fn other_than<K: Key + Copy + Owned>(key: K, keys: Set<K>) -> K {
   claim keys.is_empty() or keys.has(result)
