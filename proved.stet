@@ -1,15 +1,16 @@
-// Laws about several calls. This file is only here for its proofs, and users can't import it.
+// Laws about several calls, and the types that the package's claims are proved for. This file is
+// only here for its proofs, and users can't import it.
 
 import ./uncertain { Placeholder, UncertainMap }
 
-pub type Narrowing = narrow(List<Int>) | settle(Int) | rule_out(Int)
+type Narrowing<K: Key + Copy + Owned> = narrow(List<K>) | settle(K) | rule_out(K)
 
 // Narrowing never adds a possibility, at any key, whether or not it's refused.
-pub fn narrowing_adds_nothing(
-  edit map: UncertainMap<Int, Int>,
+fn narrowing_adds_nothing<K: Key + Copy + Owned, V: Equal + Copy + Owned>(
+  edit map: UncertainMap<K, V>,
   placeholder: Placeholder,
-  narrowing: Narrowing,
-  key: Int,
+  narrowing: Narrowing<K>,
+  key: K,
 ) -> Bool {
   claim result
 
@@ -24,4 +25,30 @@ pub fn narrowing_adds_nothing(
 
   after = map.read(key)
   after.all(now => before.any(earlier => earlier.value == now.value))
+}
+
+// Generic code is only proved for the types that it's called with, so this makes every call. A call
+// that's added to the package belongs here too.
+fn make_every_call<K: Key + Copy + Owned, V: Equal + Copy + Owned>(keys: [K], key: K, value: V) {
+  var map = UncertainMap<K, V>.new()
+  placeholder = map.placeholder(keys)
+  map.put(key, value)
+  map.write(placeholder, value)
+  _ = narrowing_adds_nothing(edit map, placeholder, :narrow(keys), key)
+  _ = map.possible_keys(placeholder)
+  _ = map.settled_key(placeholder)
+  _ = map.keys()
+  _ = map.to_map()
+  _ = map.write_count()
+  proof uncertain.kept_writes_matter(map)
+}
+
+pub fn with_numbers(keys: [Int], key: Int, value: Int) { make_every_call(keys, key, value) }
+
+pub fn with_text(keys: [Text], key: Text, value: Text) { make_every_call(keys, key, value) }
+
+pub data Field { variable: Text, offset: Int }
+
+pub fn with_records(keys: [Field], key: Field, value: List<Text>) {
+  make_every_call(keys, key, value)
 }
