@@ -3,111 +3,128 @@
 
 import uncertain { NoKeyLeft, Placeholder, UncertainMap }
 
-// With so few keys, random steps often name the same one.
-type Name = a | b | c | d
+// Chooses one of a trial's keys, or one of the placeholders that have been made so far.
+type Pick = u8
 
-// A step's number picks one of the placeholders that have been made so far.
 type Step =
-  | make(List<Name>)
-  | put(Name)
-  | write(u8)
-  | narrow(u8, List<Name>)
-  | settle(u8, Name)
-  | rule_out(u8, Name)
+  | make(List<Pick>)
+  | put(Pick)
+  | write(Pick)
+  | narrow(Pick, List<Pick>)
+  | settle(Pick, Pick)
+  | rule_out(Pick, Pick)
 
-// There can be 4^5 worlds, and each is tried after every step.
+// With four keys there can be 4^5 worlds, and each is tried after every step.
 const max_placeholders = 5
 
-type Target = known(Name) | through(Int)
+type Target<K: Key + Copy + Owned> = known(K) | through(Int)
 
-// Each write's value is its position, so that a value says which write left it.
-type Model { allowed: List<List<Name>> = [], writes: List<Target> = [] }
+// It knows a write by its position, so that two writes of an equal value can be told apart.
+type Model<K: Key + Copy + Owned> { allowed: List<List<K>> = [], writes: List<Target<K>> = [] }
 
-fn Model.worlds(self) -> List<List<Name>> {
-  var worlds: List<List<Name>> = [[]]
-  for names in @allowed {
-    worlds = worlds.flat_map(world => names.map(name => world + [name]))
+fn Model.worlds(self) -> List<List<K>> {
+  var worlds: List<List<K>> = [[]]
+  for keys in @allowed {
+    worlds = worlds.flat_map(world => keys.map(key => world + [key]))
   }
 
   worlds
 }
 
-fn Model.contents(self, world: [Name]) -> Map<Name, Int> {
-  var contents = Map<Name, Int>()
-  for value, target in @writes {
+// The position of each key's last write.
+fn Model.outcome(self, world: [K]) -> Map<K, Int> {
+  var outcome = Map<K, Int>()
+  for position, target in @writes {
     match target {
-      :known(name) => contents[name] = value
-      :through(number) => contents[world[number]] = value
+      :known(key) => outcome[key] = position
+      :through(number) => outcome[world[number]] = position
     }
   }
 
-  contents
+  outcome
 }
 
-// Returns false, and changes nothing, if no name would be left.
-fn Model.keep(edit self, number: Int, should_keep: fn(Name) -> Bool) -> Bool {
-  left = @allowed[number].filter(name => should_keep(name))
+// Returns false, and changes nothing, if no key would be left.
+fn Model.keep(edit self, number: Int, should_keep: fn(K) -> Bool) -> Bool {
+  left = @allowed[number].filter(key => should_keep(key))
   if left.is_empty() { return false }
   @allowed[number] = left
   true
 }
 
-type Trial {
-  map: UncertainMap<Name, Int> = UncertainMap.new(),
+type Trial<K: Key + Copy + Owned, V: Equal + Copy + Owned> {
+  keys: List<K>,
+
+  // The writes store these in turn, and start again if they run out.
+  values: List<V>,
+  map: UncertainMap<K, V> = UncertainMap.new(),
   placeholders: List<Placeholder> = [],
-  model: Model = Model {},
+  model: Model<K> = Model {},
+}
+
+fn Trial.key(self, pick: Pick) -> K { @keys[Int(pick) % @keys.size] }
+fn Trial.value(self, position: Int) -> V { @values[position % @values.size] }
+
+fn Trial.picked(self, pick: Pick) -> Int? {
+  if @placeholders.is_empty() { none } else { Int(pick) % @placeholders.size }
 }
 
 fn Trial.run(edit self, step: Step) {
   match step {
-    :make(names) => @make(names)
-    :put(name) => {
-      @map.put(name, @model.writes.size)
-      @model.writes.push(:known(name))
+    :make(picks) => @make(picks.map(pick => @key(pick)))
+    :put(pick) => {
+      @map.put(@key(pick), @value(@model.writes.size))
+      @model.writes.push(:known(@key(pick)))
     }
     :write(pick) => if @picked(pick) is some(number) {
-      @map.write(@placeholders[number], @model.writes.size)
+      @map.write(@placeholders[number], @value(@model.writes.size))
       @model.writes.push(:through(number))
     }
-    :narrow(pick, names) =>
-      @narrow(pick, name => names.has(name), (edit map, p) => map.narrow(p, names))
-    :settle(pick, only) => @narrow(pick, name => name == only, (edit map, p) => map.settle(p, only))
-    :rule_out(pick, out) =>
-      @narrow(pick, name => name != out, (edit map, p) => map.rule_out(p, out))
+    :narrow(pick, key_picks) => {
+      keys = key_picks.map(key_pick => @key(key_pick))
+      @narrow(pick, key => keys.has(key), (edit map, p) => map.narrow(p, keys))
+    }
+    :settle(pick, key_pick) => {
+      only = @key(key_pick)
+      @narrow(pick, key => key == only, (edit map, p) => map.settle(p, only))
+    }
+    :rule_out(pick, key_pick) => {
+      out = @key(key_pick)
+      @narrow(pick, key => key != out, (edit map, p) => map.rule_out(p, out))
+    }
   }
 
   @compare()
 }
 
-fn Trial.picked(self, pick: u8) -> Int? {
-  if @placeholders.is_empty() { none } else { Int(pick) % @placeholders.size }
-}
-
-fn Trial.make(edit self, names: [Name]) {
-  if names.is_empty() {
-    expect @map.placeholder(names) fails NoKeyLeft {}
+fn Trial.make(edit self, keys: [K]) {
+  if keys.is_empty() {
+    expect @map.placeholder(keys) fails NoKeyLeft {}
   } else if @placeholders.size < max_placeholders {
-    @placeholders.push(@map.placeholder(names))
-    @model.allowed.push(Name.all.filter(name => names.has(name)))
+    @placeholders.push(@map.placeholder(keys))
+    @model.allowed.push(@keys.filter(key => keys.has(key)))
   }
 }
 
 fn Trial.narrow(
   edit self,
-  pick: u8,
-  should_keep: fn(Name) -> Bool,
-  call: fn(edit UncertainMap<Name, Int>, Placeholder) fails NoKeyLeft,
+  pick: Pick,
+  should_keep: fn(K) -> Bool,
+  call: fn(edit UncertainMap<K, V>, Placeholder) fails NoKeyLeft,
 ) {
   number = @picked(pick) else return
-  before = Name.all.map(name => @map.read(name).map(it => it.value))
+  before = @keys.map(key => @map.read(key).map(it => it.value))
   if @model.keep(number, should_keep) {
     call(edit @map, @placeholders[number])
   } else {
     expect call(edit @map, @placeholders[number]) fails NoKeyLeft {}
   }
 
-  // Narrowing never adds a possibility.
-  for at, name in Name.all { expect @map.read(name).all(it => before[at].has(it.value)) }
+  // Narrowing never adds a possibility, not even one whose value was there already.
+  for at, key in @keys {
+    after = @map.read(key)
+    expect after.size <= before[at].size and after.all(it => before[at].has(it.value))
+  }
 }
 
 fn Trial.compare(self) {
@@ -118,54 +135,101 @@ fn Trial.compare(self) {
   }
 
   worlds = @model.worlds()
-  outcomes = worlds.map(world => @model.contents(world))
-  for name in Name.all { @compare_read(name, worlds, outcomes) }
-  expect @map.keys() == Set.of(outcomes.flat_map(contents => contents.keys()))
+  outcomes = worlds.map(world => @model.outcome(world))
+  for key in @keys { @compare_read(key, worlds, outcomes) }
+  expect @map.keys() == Set.of(outcomes.flat_map(outcome => outcome.keys()))
 
   // The writes that are kept are just those that some world shows.
-  expect @map.write_count() == Set.of(outcomes.flat_map(contents => contents.values())).size
+  expect @map.write_count() == Set.of(outcomes.flat_map(outcome => outcome.values())).size
 
-  is_decided = outcomes.all(contents => contents == outcomes[0])
-  expect @map.to_map() == if is_decided { some(outcomes[0]) } else { none }
+  is_decided = outcomes.all(outcome => outcome == outcomes[0])
+  contents = Map.of_pairs(outcomes[0].map((key, position) => (key, @value(position))))
+  expect @map.to_map() == if is_decided { some(contents) } else { none }
 }
 
-fn Trial.compare_read(self, name: Name, worlds: [List<Name>], outcomes: [Map<Name, Int>]) {
-  possibilities = @map.read(name)
+fn Trial.compare_read(self, key: K, worlds: [List<K>], outcomes: [Map<K, Int>]) {
+  possibilities = @map.read(key)
 
-  // In each world exactly one condition holds, and it's the true value's.
+  // There's one for each write that can be the key's last, newest first, and nothing else.
+  last_writes = outcomes.map(outcome => outcome.get(key) else -1)
+  offered = Set.of(last_writes).keys().sorted().reversed()
+  expect possibilities.map(it => it.value)
+    == offered.map(position => if position < 0 { none } else { some(@value(position)) })
+
+  // In each world exactly one condition holds, and it's that of the true last write.
   for at, world in worlds {
-    holding = possibilities.filter(it => it.condition.holds(p => world[p.number] == name))
-    expect holding.size == 1 and holding[0].value == outcomes[at].get(name)
+    for i, possibility in possibilities {
+      holds = possibility.condition.holds(p => world[p.number] == key)
+      expect holds == (offered[i] == last_writes[at])
+    }
   }
-
-  // Nothing else is offered.
-  expect possibilities.size == Set.of(outcomes.map(contents => contents.get(name) else -1)).size
 }
 
 // Settles what's left, which `compare` then holds to the one world's ordinary map.
-fn Trial.settle_all(edit self, pick: u8) {
+fn Trial.settle_all(edit self, pick: Pick) {
   for number in 0..@placeholders.size {
     allowed = @model.allowed[number]
-    @run(:settle(u8(number), allowed[(Int(pick) + number) % allowed.size]))
+    key = allowed[(Int(pick) + number) % allowed.size]
+    @run(:settle(Pick(number), Pick(@keys.find(key) else panic("it's one of the trial's keys"))))
   }
 
   expect @map.to_map() is not none
 }
 
-test "it agrees with an ordinary map in every world" (steps: List<Step>, pick: u8) {
-  var trial = Trial {}
-  for step in steps { trial.run(step) }
-  trial.settle_all(pick)
+fn Trial.play(take self, steps: [Step], pick: Pick) {
+  for step in steps { @run(step) }
+  @settle_all(pick)
 }
 
-// Generated steps seldom pile up writes before they narrow, so this starts with a pile.
-test "it agrees when many writes contend for the same keys" (steps: List<Step>, pick: u8) {
-  var trial = Trial {}
-  for names in [[Name.a, :b, :c], [:a, :b, :d], [:a, :c, :d], [:b, :c, :a]] {
-    trial.run(:make(names))
-  }
+// Generated steps seldom pile up writes before they narrow, so most tests start with this pile.
+const pile: List<Step> = [
+  :make([0, 1, 2]),
+  :make([0, 1, 3]),
+  :make([0, 2, 3]),
+  :make([1, 2, 0]),
+  :write(2),
+  :write(0),
+  :write(3),
+  :write(1),
+]
 
-  for number in [u8(2), 0, 3, 1] { trial.run(:write(number)) }
-  for step in steps { trial.run(step) }
-  trial.settle_all(pick)
+// With so few keys, random steps often name the same one.
+const four_keys: List<Int> = [0, 1, 2, 3]
+
+fn distinct_values(steps: [Step]) -> List<Int> { List.filled_by(pile.size + steps.size, n => n) }
+
+test "it agrees with an ordinary map in every world" (steps: List<Step>, pick: Pick) {
+  Trial { keys: four_keys, values: distinct_values(steps) }.play(steps, pick)
+}
+
+test "it agrees when many writes contend for the same keys" (steps: List<Step>, pick: Pick) {
+  Trial { keys: four_keys, values: distinct_values(steps) }.play(pile + steps, pick)
+}
+
+test "it agrees when writes store equal values" (steps: List<Step>, pick: Pick, values: [Bool; 5]) {
+  Trial { keys: four_keys, values: copy values[..] }.play(pile + steps, pick)
+}
+
+test "it agrees with Text keys and values" (steps: List<Step>, pick: Pick, values: [Text; 5]) {
+  long = "x".repeat(100)
+  keys: List<Text> = ["", "é", "{long}1", "{long}2"]
+  Trial { keys, values: copy values[..] }.play(pile + steps, pick)
+}
+
+data Field { variable: Text, path: List<Int> }
+
+test "it agrees with record keys, and values that are lists or none" (
+  steps: List<Step>,
+  pick: Pick,
+  values: [List<Text>?; 5],
+) {
+  // Each key differs from two others in just one field.
+  keys: List<Field> = [
+    Field { variable: "a", path: [1] },
+    Field { variable: "a", path: [1, 2] },
+    Field { variable: "b", path: [1] },
+    Field { variable: "b", path: [1, 2] },
+  ]
+
+  Trial { keys, values: copy values[..] }.play(pile + steps, pick)
 }
