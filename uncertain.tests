@@ -139,6 +139,19 @@ test "a copy of a map can be narrowed another way" {
   expect shown(map, "x") == ["1 always"] and shown(other, "x") == ["nothing always"]
 }
 
+test "an answer stays as it was when the map changes" {
+  var map = Variables.new()
+  p = map.placeholder(["x", "y"])
+  q = map.placeholder(["x", "y"])
+  map.write(p, 1)
+  map.write(q, 2)
+  answer = map.read("x")
+  map.settle(q, "y")
+  map.put("x", 3)
+  expect answer.map(it => it.value else 0) == [2, 1, 0]
+  expect answer[1].condition.hit() == p and answer[2].condition.misses() == [q, p]
+}
+
 test "the contents are an ordinary map once the placeholders are settled" {
   var map = Variables.new()
   map.put("w", 1)

@@ -233,3 +233,33 @@ test "it agrees with record keys, and values that are lists or none" (
 
   Trial { keys, values: copy values[..] }.play(pile + steps, pick)
 }
+
+// An analyzer copies its map at each branch, and then goes on with both.
+type Move = fork(Pick) | step(Pick, Step)
+
+const max_branches = 4
+
+test "a map and its copies each go their own way" (moves: List<Move>, pick: Pick) {
+  var first = Trial<Text, Text> {
+    keys: ["w", "x", "y", "z"],
+    values: List.filled_by(pile.size + moves.size, n => "value {n}"),
+  }
+
+  for step in pile { first.run(step) }
+  var branches: List<Trial<Text, Text>> = [copy first, first]
+  for move in moves {
+    match move {
+      :fork(from) => {
+        branches.push(copy branches[Int(from) % branches.size])
+
+        // The others have to outlive the map that they were copied from.
+        if branches.size > max_branches { _ = branches.remove(0) }
+      }
+      :step(on, step) => branches[Int(on) % branches.size].run(step)
+    }
+
+    for branch in branches { branch.compare() }
+  }
+
+  for at, edit branch in branches { branch.settle_all(pick +% Pick(at)) }
+}
