@@ -1,10 +1,12 @@
 // Compares the package with the spec's own words. The model keeps every write, and tries each way
 // that the placeholders could turn out (each "world") by giving the writes to an ordinary map.
+// Where there are too many worlds, it searches back through the writes instead.
 
+import random
 import uncertain { NoKeyLeft, Placeholder, UncertainMap }
 
 // Chooses one of a trial's keys, or one of the placeholders that have been made so far.
-type Pick = u8
+type Pick = u16
 
 type Step =
   | make(List<Pick>)
@@ -14,8 +16,11 @@ type Step =
   | settle(Pick, Pick)
   | rule_out(Pick, Pick)
 
-// With four keys there can be 4^5 worlds, and each is tried after every step.
-const max_placeholders = 5
+// With four keys, a small trial can have 4^5 worlds, and each is tried after every step.
+table Scale | max_placeholders: Int {
+  small     | 5
+  large     | 2000
+}
 
 type Target<K: Key + Copy + Owned> = known(K) | through(Int)
 
@@ -44,6 +49,26 @@ fn Model.outcome(self, world: [K]) -> Map<K, Int> {
   outcome
 }
 
+// The positions of the writes that can be a key's last, newest first. The list ends with one that
+// certainly went there, or else with -1.
+fn Model.search_back(self, key: K) -> List<Int> {
+  var found = List<Int>(), has_missed = List.filled(@allowed.size, false)
+  for position, target in reverse @writes {
+    match target {
+      :known(known) => if known == key { return found + [position] }
+      :through(number) => if not has_missed[number] and @allowed[number].has(key) {
+        if @allowed[number].size == 1 { return found + [position] }
+        found.push(position)
+
+        // An older write can only show if this one went elsewhere.
+        has_missed[number] = true
+      }
+    }
+  }
+
+  found + [-1]
+}
+
 // Returns false, and changes nothing, if no key would be left.
 fn Model.keep(edit self, number: Int, should_keep: fn(K) -> Bool) -> Bool {
   left = @allowed[number].filter(key => should_keep(key))
@@ -57,6 +82,7 @@ type Trial<K: Key + Copy + Owned, V: Equal + Copy + Owned> {
 
   // The writes store these in turn, and start again if they run out.
   values: List<V>,
+  scale: Scale = :small,
   map: UncertainMap<K, V> = UncertainMap.new(),
   placeholders: List<Placeholder> = [],
   model: Model<K> = Model {},
@@ -65,11 +91,29 @@ type Trial<K: Key + Copy + Owned, V: Equal + Copy + Owned> {
 fn Trial.key(self, pick: Pick) -> K { @keys[Int(pick) % @keys.size] }
 fn Trial.value(self, position: Int) -> V { @values[position % @values.size] }
 
+fn Trial.value_or_none(self, position: Int) -> V? {
+  if position < 0 { none } else { some(@value(position)) }
+}
+
 fn Trial.picked(self, pick: Pick) -> Int? {
   if @placeholders.is_empty() { none } else { Int(pick) % @placeholders.size }
 }
 
 fn Trial.run(edit self, step: Step) {
+  before = @keys.map(key => @map.read(key).map(it => it.value))
+  @apply(step)
+  @compare()
+
+  // Narrowing never adds a possibility, not even one whose value was there already.
+  if step is :narrow(_, _) | :settle(_, _) | :rule_out(_, _) {
+    for at, key in @keys {
+      after = @map.read(key)
+      expect after.size <= before[at].size and after.all(it => before[at].has(it.value))
+    }
+  }
+}
+
+fn Trial.apply(edit self, step: Step) {
   match step {
     :make(picks) => @make(picks.map(pick => @key(pick)))
     :put(pick) => {
@@ -93,14 +137,12 @@ fn Trial.run(edit self, step: Step) {
       @narrow(pick, key => key != out, (edit map, p) => map.rule_out(p, out))
     }
   }
-
-  @compare()
 }
 
 fn Trial.make(edit self, keys: [K]) {
   if keys.is_empty() {
     expect @map.placeholder(keys) fails NoKeyLeft {}
-  } else if @placeholders.size < max_placeholders {
+  } else if @placeholders.size < @scale.max_placeholders {
     @placeholders.push(@map.placeholder(keys))
     @model.allowed.push(@keys.filter(key => keys.has(key)))
   }
@@ -113,17 +155,10 @@ fn Trial.narrow(
   call: fn(edit UncertainMap<K, V>, Placeholder) fails NoKeyLeft,
 ) {
   number = @picked(pick) else return
-  before = @keys.map(key => @map.read(key).map(it => it.value))
   if @model.keep(number, should_keep) {
     call(edit @map, @placeholders[number])
   } else {
     expect call(edit @map, @placeholders[number]) fails NoKeyLeft {}
-  }
-
-  // Narrowing never adds a possibility, not even one whose value was there already.
-  for at, key in @keys {
-    after = @map.read(key)
-    expect after.size <= before[at].size and after.all(it => before[at].has(it.value))
   }
 }
 
@@ -134,6 +169,32 @@ fn Trial.compare(self) {
     expect @map.settled_key(placeholder) == if allowed.size == 1 { allowed.first() } else { none }
   }
 
+  // A small trial does both, which shows that the search agrees with the worlds.
+  @compare_with_search()
+  if @scale is :small { @compare_in_every_world() }
+}
+
+fn Trial.compare_with_search(self) {
+  var held = Set<K>(), kept = Set<Int>(), is_decided = true
+  for key in @keys {
+    offered = @model.search_back(key)
+    possibilities = @map.read(key)
+    expect possibilities.map(it => it.value) == offered.map(position => @value_or_none(position))
+
+    contenders = possibilities[offered.size - 1].condition.misses()
+    expect contenders.map(p => Target<K>.through(p.number))
+      == offered[..offered.size - 1].map(position => @model.writes[position])
+
+    kept.extend(offered.filter(position => position >= 0))
+    if offered[0] >= 0 { held.add(key) }
+    if offered.size > 1 { is_decided = false }
+  }
+
+  expect @map.keys() == held and @map.write_count() == kept.size
+  expect (@map.to_map() is not none) == is_decided
+}
+
+fn Trial.compare_in_every_world(self) {
   worlds = @model.worlds()
   outcomes = worlds.map(world => @model.outcome(world))
   for key in @keys { @compare_read(key, worlds, outcomes) }
@@ -153,8 +214,7 @@ fn Trial.compare_read(self, key: K, worlds: [List<K>], outcomes: [Map<K, Int>]) 
   // There's one for each write that can be the key's last, newest first, and nothing else.
   last_writes = outcomes.map(outcome => outcome.get(key) else -1)
   offered = Set.of(last_writes).keys().sorted().reversed()
-  expect possibilities.map(it => it.value)
-    == offered.map(position => if position < 0 { none } else { some(@value(position)) })
+  expect possibilities.map(it => it.value) == offered.map(position => @value_or_none(position))
 
   // In each world exactly one condition holds, and it's that of the true last write.
   for at, world in worlds {
@@ -165,7 +225,7 @@ fn Trial.compare_read(self, key: K, worlds: [List<K>], outcomes: [Map<K, Int>]) 
   }
 }
 
-// Settles what's left, which `compare` then holds to the one world's ordinary map.
+// Settles what's left, and holds the contents to the one world's ordinary map.
 fn Trial.settle_all(edit self, pick: Pick) {
   for number in 0..@placeholders.size {
     allowed = @model.allowed[number]
@@ -174,6 +234,7 @@ fn Trial.settle_all(edit self, pick: Pick) {
   }
 
   expect @map.to_map() is not none
+  @compare_in_every_world()
 }
 
 fn Trial.play(take self, steps: [Step], pick: Pick) {
@@ -262,4 +323,54 @@ test "a map and its copies each go their own way" (moves: List<Move>, pick: Pick
   }
 
   for at, edit branch in branches { branch.settle_all(pick +% Pick(at)) }
+}
+
+// Generated lists of steps are short, so the large trials draw theirs from a seed.
+
+fn any_pick(edit rng: random.Rng) -> Pick { Pick(rng.below(1 << 16)) }
+
+fn any_picks(edit rng: random.Rng, count: Size) -> List<Pick> {
+  List.filled_by(count, _ => any_pick(edit rng))
+}
+
+// Certain writes are rare, since each empties a key. A narrowing names `width` keys.
+fn any_step(edit rng: random.Rng, width: Size) -> Step {
+  pick = any_pick(edit rng)
+  match rng.below(100) {
+    0 => :put(pick)
+    1..=2 => :settle(pick, any_pick(edit rng))
+    3..=9 => :narrow(pick, any_picks(edit rng, width))
+    10..=49 => :rule_out(pick, any_pick(edit rng))
+    else => :write(pick)
+  }
+}
+
+fn large_trial(key_count: Size) -> Trial<Int, Int> {
+  Trial {
+    keys: List.filled_by(key_count, n => n),
+    values: List.filled_by(2000, n => n),
+    scale: :large,
+  }
+}
+
+// The index's SortedMap holds up to 512 writes in a block, so this takes several.
+test "it agrees when over a thousand writes contend for one key" (seed: u64) {
+  set_time_limit(120s)
+  var rng = random.new(seed), trial = large_trial(4)
+  var order = List.filled_by(1200, n => Pick(n))
+  for _ in order { trial.apply(:make([0, 1] + any_picks(edit rng, 3))) }
+  rng.shuffle(edit order)
+  for pick in order { trial.apply(:write(pick)) }
+  expect trial.map.read(0).size == 1201
+  for _ in 0..10 {
+    for _ in 0..40 { trial.apply(any_step(edit rng, 4)) }
+    trial.compare()
+  }
+}
+
+test "it agrees when placeholders have dozens of keys" (seed: u64) {
+  set_time_limit(120s)
+  var rng = random.new(seed), trial = large_trial(64)
+  for _ in 0..6 { trial.run(:make(any_picks(edit rng, 100))) }
+  trial.play(List.filled_by(100, _ => any_step(edit rng, 60)), any_pick(edit rng))
 }
