@@ -1,0 +1,197 @@
+// Holds the calls to the costs that README.md gives. It counts the test runner's steps and the
+// bytes that are allocated, so a busy machine makes no difference.
+
+import runtime
+import sim
+import uncertain { Placeholder, UncertainMap }
+
+type Numbers = UncertainMap<Int, Int>
+
+data Cost { steps: Int, bytes: Int }
+
+fn steps_so_far() -> Int {
+  runtime.read(:test_steps) else panic("a test counts its steps")
+}
+
+fn cost_of<E>(work: fn() fails E) -> Cost fails E {
+  start = steps_so_far()
+  bytes = sim.bytes_allocated(() => work())
+  Cost { steps: steps_so_far() - start, bytes }
+}
+
+const small = 1000
+const growth = 8
+
+// Work that's linear in the size costs 8 times as much in the larger case, and work that's
+// quadratic 64 times. The line is drawn at 12, since some steps search.
+fn expect_linear<E>(cost_at: fn(Size) -> Cost fails E) fails E {
+  less = cost_at(small)
+  more = cost_at(small * growth)
+  expect less.steps >= small
+  expect more.steps <= less.steps * 12 and more.bytes <= less.bytes * 12
+}
+
+// Each placeholder may be key 0, or one of two keys of its own, and has been written through.
+fn crowded(size: Size) -> (Numbers, List<Placeholder>) {
+  var map = Numbers.new()
+  placeholders = List.filled_by(size, n => map.placeholder([0, 2 * n + 1, 2 * n + 2]))
+  for placeholder in placeholders { map.write(placeholder, 1) }
+  (map, placeholders)
+}
+
+type Call =
+  | placeholder
+  | put
+  | write
+  | read
+  | narrow
+  | settle_here
+  | settle_elsewhere
+  | rule_out
+  | ask
+
+type Order = oldest_first | newest_first | scattered
+
+fn Order.at(self, n: Int, size: Size) -> Int {
+  match self {
+    :oldest_first => n
+    :newest_first => size - 1 - n
+    :scattered => n * 7919 % size  // It's a prime, so each comes up once.
+  }
+}
+
+test "a call about one placeholder or key doesn't pay for the rest of the map" {
+  call = each(Call.all)
+  order = each(Order.all)
+  expect_linear(size => {
+    (built, placeholders) = crowded(size)
+    var map = built
+    cost_of(() => {
+      for n in 0..size {
+        at = order.at(n, size)
+        p = placeholders[at]
+        own_key = 2 * at + 1
+        match call {
+          :placeholder => _ = map.placeholder([0, own_key])
+          :put => map.put(own_key, 2)
+          :write => map.write(p, 2)
+          :read => expect map.read(own_key).size == 2
+          :narrow => map.narrow(p, [own_key, own_key + 1])
+          :settle_here => map.settle(p, 0)
+          :settle_elsewhere => map.settle(p, own_key)
+          :rule_out => map.rule_out(p, 0)
+          :ask => expect map.settled_key(p) is none and map.write_count() == size
+        }
+      }
+    })
+  })
+}
+
+type CrowdCall = read | put | keys | to_map
+
+test "a call about a crowded key, or the whole map, takes a step for each write" {
+  call = each(CrowdCall.all)
+  expect_linear(size => {
+    (built, placeholders) = crowded(size)
+    var map = built
+    if call is :to_map {
+      for n, p in placeholders { map.settle(p, 2 * n + 1) }
+    }
+
+    cost_of(() => match call {
+      :read => for n, it in map.read(0) { expect it.condition.misses().size == n }
+      :put => map.put(0, 2)
+      :keys => expect map.keys().size == 2 * size + 1
+      :to_map => expect map.to_map()?.size == size
+    })
+  })
+}
+
+type WideCall =
+  | placeholder
+  | write
+  | narrow
+  | settle
+  | put_each
+  | read_each
+  | rule_out_each
+  | ask_each
+
+test "a placeholder with many keys costs a step for each" {
+  call = each(WideCall.all)
+  expect_linear(size => {
+    var map = Numbers.new()
+    keys = List.filled_by(size, n => n)
+    p = map.placeholder(keys)
+    map.write(p, 1)
+    cost_of(() => match call {
+      :placeholder => _ = map.placeholder(keys)
+      :write => map.write(p, 2)
+      :narrow => map.narrow(p, keys[size / 2..])
+      :settle => map.settle(p, size - 1)
+      :put_each => for key in keys { map.put(key, 2) }
+      :read_each => for key in keys { expect map.read(key).size == 2 }
+      :rule_out_each => for key in keys[1..] { map.rule_out(p, key) }
+      :ask_each => for key in keys { expect map.possible_keys(p).has(key) }
+    })
+  })
+}
+
+test "a call doesn't pay for the keys that a placeholder used to have" {
+  expect_linear(size => {
+    var map = Numbers.new()
+    p = map.placeholder(List.filled_by(size, n => n))
+    map.write(p, 1)
+    map.narrow(p, [0, 1])
+    cost_of(() => {
+      for _ in 0..size {
+        map.write(p, 2)
+        map.narrow(p, [0, 1])
+      }
+    })
+  })
+}
+
+// What a copy allocates shows how much the map is holding on to.
+fn bytes_to_copy(map: Numbers) -> Int {
+  var other = Numbers.new()
+  bytes = sim.bytes_allocated(() => { other = copy map })
+  expect bytes > 0 and other.write_count() == map.write_count()
+  bytes
+}
+
+test "a settled placeholder gives back the room that its other keys took" {
+  var wide = Numbers.new(), narrow = Numbers.new()
+  wide.settle(wide.placeholder(List.filled_by(small, n => n)), 0)
+  narrow.settle(narrow.placeholder([0, 1]), 0)
+  expect bytes_to_copy(wide) == bytes_to_copy(narrow)
+}
+
+test "discarded writes leave nothing behind" {
+  var map = Numbers.new()
+  placeholders = List.filled_by(10, n => map.placeholder([n, n + 1, n + 2]))
+  sizes = List.filled_by(growth, _ => {
+    for n in 0..1200 {
+      map.write(placeholders[n % 10], n)
+      map.put(n * 7 % 12, n)
+    }
+
+    bytes_to_copy(map)
+  })
+
+  expect sizes.all(size => size == sizes[0])
+}
+
+// This counts the tables that were outgrown too, so it's more than the map ever holds.
+test "a placeholder that contends for a key allocates under a kilobyte in all" {
+  size = small * growth
+  bytes = sim.bytes_allocated(() => {
+    var map = Numbers.new()
+    placeholders = List.filled_by(size, n => map.placeholder([0, n + 1]))
+    for p in placeholders { map.write(p, 1) }
+    expect map.read(0).size == size + 1
+    for p in placeholders { map.settle(p, 0) }
+  })
+
+  expect bytes <= 1000 * size
+}
