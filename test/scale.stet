@@ -1,11 +1,14 @@
-// Runs the shapes of input that would be quadratic in a simpler design, checks their answers and
-// prints their times. An argument replaces the default size.
+// Runs the shapes of input that would be quadratic in a simpler design, at the size that README.md
+// gives, and checks their answers and their times. An argument replaces the default size.
 
+import cores
+import tasks
 import uncertain { UncertainMap }
 
 type Numbers = UncertainMap<Int, Int>
 
 data WrongAnswer { check: Text }
+data Stopped { shape: Text, reason: tasks.StopReason }
 
 fn check(is_right: Bool, what: Str) {
   if not is_right { fail WrongAnswer { check: what } }
@@ -45,19 +48,27 @@ fn steady_turnover(size: Size) {
   }
 }
 
-fn timed<E>(name: Str, run: fn() fails E) fails E {
+// Each shape takes a microsecond or so for each item. The limit is on CPU time, and leaves room for
+// a slower machine. tests/costs.tests is what notices a smaller slip.
+fn timed<E: Copy>(name: Str, size: Size, run: concurrent fn() fails E) {
   start = Clock.monotonic()
-  run()
+  limits = tasks.Limits { cpu: :total(1s + 20us * size) }
+  tasks.isolated(limits, () => {
+    cores.compute(() => run()) else panic("nothing cancels it")
+  }) catch tasks.StopReport(report) {
+    fail Stopped { shape: name, reason: report.reason }
+  }
+
   Console.print("{name}: {Clock.monotonic() - start}")
 }
 
 fn main() {
   size = match Env.args() {
     [text] => Size.of(text.to_int() else -1) else panic("the argument has to be a size")
-    else => 200_000
+    else => 1_000_000
   }
 
-  timed("one crowded key", () => one_crowded_key(size))
-  timed("one wide placeholder", () => one_wide_placeholder(size))
-  timed("steady turnover", () => steady_turnover(size))
+  timed("one crowded key", size, () => one_crowded_key(size))
+  timed("one wide placeholder", size, () => one_wide_placeholder(size))
+  timed("steady turnover", size, () => steady_turnover(size))
 }
