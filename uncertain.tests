@@ -171,12 +171,33 @@ test "a placeholder needn't be settled if its write no longer matters" {
   expect map.to_map() == Map<Text, Int>.of_pairs([("x", 2), ("y", 3)])
 }
 
+type Call = write | narrow | settle | rule_out | possible_keys | settled_key
+
 test "a placeholder that the map hasn't made yet is a caller's mistake" {
   sim.allow_panics(1)
+  call = each(Call.all)
   var other = Variables.new()
   stranger = other.placeholder(["x", "y"])
   expect tasks.isolated(() => {
     var map = Variables.new()
-    map.write(stranger, 1)
-  }) fails tasks.StopReport { .. }
+    match call {
+      :write => map.write(stranger, 1)
+      :narrow => map.narrow(stranger, ["x"])
+      :settle => map.settle(stranger, "x")
+      :rule_out => map.rule_out(stranger, "x")
+      :possible_keys => _ = map.possible_keys(stranger)
+      :settled_key => _ = map.settled_key(stranger)
+    }
+  }) fails tasks.StopReport { reason: :panic, .. }
+}
+
+test "another map takes a placeholder for its own one of that number" {
+  var map = Variables.new(), other = Variables.new()
+  _ = map.placeholder(["x"])
+  map.write(other.placeholder(["y", "z"]), 1)
+  expect map.to_map() == Map<Text, Int>.of_pairs([("x", 1)])
+}
+
+test "a refusal says why" {
+  expect "{NoKeyLeft {}}" == "the placeholder would have no possible key"
 }
