@@ -40,6 +40,8 @@ fn make_every_call<K: Key + Copy + Owned, V: Equal + Copy + Owned>(keys: [K], ke
   _ = map.keys()
   _ = map.to_map()
   _ = map.write_count()
+
+  // Nothing here needs this lemma, but naming it has it proved for these types too.
   proof uncertain.kept_writes_matter(map)
 }
 

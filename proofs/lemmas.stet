@@ -241,7 +241,6 @@ proof fn unsettled_writes_are_pending<K: Key + Copy + Owned, V: Owned>(map: Unce
     p = map.writes.pending.key_at(0)
     write = map.writes.pending[p]
     pending_can_be_seen(map, write.reach.key_at(0), p)
-    prove map.is_unsettled(map.history[write.time].target) and map.matters(write.time)
   }
 }
 
@@ -260,10 +259,6 @@ proof fn kept_times_differ<K: Key + Copy + Owned, V: Owned>(map: UncertainMap<K,
       and not map.is_unsettled(map.history[map.writes.certain_time(key)].target)
   } by {
     last_write_is_kept(map, key, world_where(map, key, none))
-    target = map.history[map.writes.certain_time(key)].target
-    if target is :through(p) {
-      prove map.may_be(target, other_than(key, map.candidates[p.number]))
-    }
   }
 
   prove every p, write in map.writes.pending {
@@ -297,13 +292,6 @@ proof fn seen_time_is_kept<K: Key + Copy + Owned, V: Owned>(
   claim if map.can_be_seen(key, time) { kept_times(map).has(time) }
 
   seen_write_is_kept(map, key, time)
-  if time == map.writes.certain_time(key) {
-    at = map.writes.certain.keys().find(key) else -1
-    prove kept_times(map)[at] == time
-  } else if map.can_be_seen(key, time) and map.history[time].target is :through(p) {
-    at = map.writes.pending.keys().find(p) else -1
-    prove kept_times(map)[map.writes.certain.size + at] == time
-  }
 }
 
 // The kept times and the times that matter have no repeats, and each list holds all of the other.
