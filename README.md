@@ -46,20 +46,32 @@ Each possibility from `read` has a `value`, which is none if nothing would have 
 Use a placeholder only with the map that made it, or with a copy that was made after it. Another map panics if it has no placeholder of that number, and otherwise takes it for its own.
 
 ## Costs
-No call but `keys` and `to_map` looks at the whole map. `write`, `narrow` and `settle` take a step for each of the placeholder's keys, `read` one for each possibility, and `put` and `rule_out` just one. A call also takes a step for each older write that it hides, and a step may search the writes to one key. A million placeholders that contend for one key are made, written, read and settled in about a second, and take about 500 MB (test/scale.stet).
+No call but `keys` and `to_map` looks at the whole map. `write`, `narrow` and `settle` take a step for each of the placeholder's keys, `placeholder` and `narrow` one for each key in their list, `read` one for each possibility, and `put` and `rule_out` just one. A call also takes a step for each older write that it hides, and a step may search the writes to one key. These are averages, since a table sometimes has to grow. `read` and `to_map` copy the values that they return. A million placeholders that contend for one key are made, written, read and settled in about a second, and take about 500 MB (test/scale.stet).
 
-A discarded write's value is freed at once. A placeholder's remaining keys are kept for as long as the map is.
+A discarded write's value is freed at once. A placeholder's remaining keys are kept for as long as the map is, and so is the room for its other keys until it's settled. The map's own tables keep the room that they've needed, and a copy of the map pays for all of that room too.
 
 ## What's proved
 For any sequence of calls:
 - Whichever allowed keys the placeholders turn out to be, exactly one of a read's conditions holds, and its value is what an ordinary map would hold after the same writes in order. So the true value is always among those returned.
-- Every possibility that a read returns can really happen.
+- Every possibility that a read returns can really happen. They come newest write first, and no write comes twice.
+- A condition names only placeholders that may be the key and may be another. Its misses are the hits of the possibilities before it, and only the last possibility has no hit.
 - Narrowing, settling or ruling out never adds a value to a read of any key. It drops just the keys that it was told to, is refused exactly when no key would be left, and then changes nothing.
-- Once every placeholder is settled, `to_map` gives the contents, and whenever it gives them they equal the ordinary map's.
-- A write is kept only while some choice of keys leaves it as a key's last write.
+- `possible_keys` gives just the keys that a placeholder has left, and `settled_key` gives the key exactly when one is left.
+- `keys` gives just the keys that hold a value under some choice of the placeholders' keys.
+- A write is kept only while some choice of keys leaves it as a key's last write, and `write_count` is the number of such writes.
+- `to_map` gives none exactly when one of those writes went through a placeholder that isn't settled, so never once they're all settled. Whenever it gives the contents, they equal the ordinary map's.
 - No index or lookup in the package's own code can fail, given the map's own placeholders.
 
-The code is generic, and the proofs are checked for a map from Int to Int. They assume the claims of Stet's own libraries.
+### Where the proofs stop
+- The code is generic, and the proofs are checked for three maps: from Int to Int, from Text to Text, and from a record with two fields to a list of Text (proved.stet).
+- They assume the claims of Stet's own libraries, and are about calls that return. They say nothing about time or memory.
+- What a condition means is stated with its `hit()` and `misses()`, which `holds` is proved to follow.
+
+## What's checked at run time
+A call that takes a placeholder panics if the map has none of that number. The count of writes panics if it passes 63 bits.
 
 ## What's only tested
-`keys`, `possible_keys` and `write_count` are compared, along with all the other calls, with a model that keeps every write and tries every choice of keys (tests/model.tests). Example tests cover Text keys and the wording of conditions. The costs were measured, and aren't proved.
+- **Other types, and copies.** tests/model.tests compares every call with a model that keeps every write and tries every choice of keys. It has equal values, Text and record keys, values that own memory, and maps that go on changing beside their copies. With over a thousand writes to one key, or placeholders with dozens of keys, the model searches back through its writes instead.
+- **Freeing.** tests/freeing.tests checks that a value is dropped in the very call after which no read could return it, with values that can't be copied.
+- **Costs.** tests/costs.tests counts each call's steps and allocated bytes at two sizes, and fails if they grow much faster than Costs says, or if a contending placeholder allocates over 1,000 bytes. test/scale.stet runs a million, and fails at about twenty times the usual CPU time. The 500 MB was measured by hand.
+- **The wording** of conditions and of `NoKeyLeft` has example tests.
