@@ -167,6 +167,20 @@ test "a settled placeholder gives back the room that its other keys took" {
   expect bytes_to_copy(wide) == bytes_to_copy(narrow)
 }
 
+// An analyzer's pointer may be any variable at first, and is then found to be one of two.
+fn with_pointer_narrowed_from(size: Size) -> Numbers {
+  var map = Numbers.new()
+  p = map.placeholder(List.filled_by(size, n => n))
+  map.write(p, 1)
+  map.narrow(p, [0, 1])
+  map
+}
+
+test "a copy doesn't pay for the keys that a placeholder used to have" {
+  expect bytes_to_copy(with_pointer_narrowed_from(10_000))
+    <= 2 * bytes_to_copy(with_pointer_narrowed_from(10))
+}
+
 test "discarded writes leave nothing behind" {
   var map = Numbers.new()
   placeholders = List.filled_by(10, n => map.placeholder([n, n + 1, n + 2]))
