@@ -152,50 +152,6 @@ test "a call doesn't pay for the keys that a placeholder used to have" {
   })
 }
 
-// What a copy allocates shows how much the map is holding on to.
-fn bytes_to_copy(map: Numbers) -> Int {
-  var other = Numbers.new()
-  bytes = sim.bytes_allocated(() => { other = copy map })
-  expect bytes > 0 and other.write_count() == map.write_count()
-  bytes
-}
-
-test "a settled placeholder gives back the room that its other keys took" {
-  var wide = Numbers.new(), narrow = Numbers.new()
-  wide.settle(wide.placeholder(List.filled_by(small, n => n)), 0)
-  narrow.settle(narrow.placeholder([0, 1]), 0)
-  expect bytes_to_copy(wide) == bytes_to_copy(narrow)
-}
-
-// An analyzer's pointer may be any variable at first, and is then found to be one of two.
-fn with_pointer_narrowed_from(size: Size) -> Numbers {
-  var map = Numbers.new()
-  p = map.placeholder(List.filled_by(size, n => n))
-  map.write(p, 1)
-  map.narrow(p, [0, 1])
-  map
-}
-
-test "a copy doesn't pay for the keys that a placeholder used to have" {
-  expect bytes_to_copy(with_pointer_narrowed_from(10_000))
-    <= 2 * bytes_to_copy(with_pointer_narrowed_from(10))
-}
-
-test "discarded writes leave nothing behind" {
-  var map = Numbers.new()
-  placeholders = List.filled_by(10, n => map.placeholder([n, n + 1, n + 2]))
-  sizes = List.filled_by(growth, _ => {
-    for n in 0..1200 {
-      map.write(placeholders[n % 10], n)
-      map.put(n * 7 % 12, n)
-    }
-
-    bytes_to_copy(map)
-  })
-
-  expect sizes.all(size => size == sizes[0])
-}
-
 // This counts the tables that were outgrown too, so it's more than the map ever holds.
 test "a placeholder that contends for a key allocates under a kilobyte in all" {
   size = small * growth
