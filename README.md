@@ -48,7 +48,7 @@ Use a placeholder only with the map that made it, or with a copy that was made a
 ## Costs
 No call but `keys` and `to_map` looks at the whole map. `write`, `narrow` and `settle` take a step for each of the placeholder's keys, `placeholder` and `narrow` one for each key in their list, `read` one for each possibility, and `put` and `rule_out` just one. A call also takes a step for each older write that it hides, and a step may search the writes to one key. These are averages, since a table sometimes has to grow. `read` and `to_map` copy the values that they return. A million placeholders that contend for one key are made, written, read and settled in about a second, and take about 500 MB (test/scale.stet).
 
-A discarded write's value is freed at once. A placeholder's remaining keys are kept for as long as the map is, and so is the room for its other keys until it's settled. The map's own tables keep the room that they've needed, and a copy of the map pays for all of that room too.
+A discarded write's value is freed at once. A placeholder's remaining keys are kept for as long as the map is, even if nothing uses it any more, and the room for its other keys is given back as it's narrowed. So a copy of a map costs about as much as if its placeholders had started with the keys that they have now. A key that many writes once contended for can keep some kilobytes until they're all gone, which a copy doesn't pay for.
 
 ## What's proved
 For any sequence of calls:
@@ -73,5 +73,5 @@ A call that takes a placeholder panics if the map has none of that number. The c
 ## What's only tested
 - **Other types, and copies.** tests/model.tests compares every call with a model that keeps every write and tries every choice of keys. It has equal values, Text and record keys, values that own memory, and maps that go on changing beside their copies. With over a thousand writes to one key, or placeholders with dozens of keys, the model searches back through its writes instead.
 - **Freeing.** tests/freeing.tests checks that a value is dropped in the very call after which no read could return it, with values that can't be copied.
-- **Costs.** tests/costs.tests counts each call's steps and allocated bytes at two sizes, and fails if they grow much faster than Costs says, or if a contending placeholder allocates over 1,000 bytes. test/scale.stet runs a million, and fails at about twenty times the usual CPU time. The 500 MB was measured by hand.
+- **Costs.** tests/costs.tests counts each call's steps and allocated bytes at two sizes, and fails if they grow much faster than Costs says, or if a contending placeholder allocates over 1,000 bytes. tests/room.tests compares a copy of a narrowed map with a copy of one that knew its keys from the start. test/scale.stet runs a million, and fails at about twenty times the usual CPU time. The 500 MB was measured by hand.
 - **The wording** of conditions and of `NoKeyLeft` has example tests.

@@ -6,7 +6,12 @@ import sorted { SortedMap }
 import ./answers { Placeholder }
 
 // A key with no writes has no entry, so that it takes no memory.
-internal type Index<K: Key + Copy + Owned> { by_key: Map<K, SortedMap<Int, Placeholder>> }
+internal type Index<K: Key + Copy + Owned> {
+  by_key: Map<K, SortedMap<Int, Placeholder>>,
+
+  // The most keys that by_key has had since it last gave back its spare room.
+  peak_size: Size = 0,
+}
   claim every _, timeline in @by_key { timeline.is_valid() }
 
 internal fn Index.new() -> Index<K> {
@@ -39,7 +44,15 @@ internal fn Index.remove(edit self, key: K, time: Int) {
 
   edit timeline = @by_key.get(key) else return
   _ = timeline.remove(time)
-  if timeline.is_empty() { @by_key.swap_remove(key) }
+  if not timeline.is_empty() { return }
+  @peak_size = max(@peak_size, @by_key.size)
+  @by_key.swap_remove(key)
+
+  // It waits until most of the room is unused, so that the removals have paid for the work.
+  if @by_key.size < @peak_size / 4 {
+    @by_key.shrink_to_fit()
+    @peak_size = @by_key.size
+  }
 }
 
 // The placeholder of the key's oldest write, if that was made before `time`.

@@ -9,6 +9,7 @@ part proofs/lemmas
 
 import ./answers
 import ./history { Target, Write, last_write_to, ordinary_map }
+import ./room
 import ./writes { Writes }
 
 pub type Placeholder = answers.Placeholder
@@ -193,12 +194,9 @@ pub fn UncertainMap.rule_out(edit self, placeholder: Placeholder, key: K) fails 
   if not keys.has(key) { return }
   if keys.size == 1 { fail NoKeyLeft {} }
   keys.swap_remove(key)
+  room.trim(edit keys)
   @writes.withdraw(placeholder, key)
-  if keys.size == 1 {
-    // A placeholder lasts as long as the map, so it gives back the room that its other keys took.
-    keys.shrink_to_fit()
-    @writes.confirm(placeholder, keys.key_at(0))
-  }
+  if keys.size == 1 { @writes.confirm(placeholder, keys.key_at(0)) }
 }
 
 // Returns what a key might hold, newest write first. There's always at least one possibility, each

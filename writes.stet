@@ -3,6 +3,7 @@
 
 import ./answers { Placeholder, Possibility }
 import ./index { Index }
+import ./room
 
 // A write whose key isn't known yet. Its reach is the keys that might hold its value: those that
 // its placeholder may be, less those that have certainly been overwritten since.
@@ -94,7 +95,7 @@ internal fn Writes.add_pending(edit self, placeholder: Placeholder, keys: Set<K>
   _ = @remove_pending(placeholder)
   spec before = @index
 
-  // A plain copy of the set would include the room for all the keys that it has ever had.
+  // A plain copy of the set would include its spare room.
   var reach = Set<K>()
   for key in keys {
     invariant every k: K { reach.has(k) == (keys.has(k) and not _rest.has(k)) }
@@ -130,6 +131,7 @@ internal fn Writes.withdraw(edit self, placeholder: Placeholder, key: K) {
 
   edit write = @pending.get(placeholder) else return
   if not write.reach.swap_remove(key) { return }
+  room.trim(edit write.reach)
   @index.remove(key, write.time)
   if write.reach.is_empty() { _ = @pending.swap_remove(placeholder) }
 }
