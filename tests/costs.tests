@@ -107,6 +107,16 @@ test "a call about a crowded key, or the whole map, takes a step for each write"
   })
 }
 
+test "finding the condition that holds takes a step for each write" {
+  expect_linear(size => {
+    possibilities = crowded(size).0.read(0)
+    cost_of(() => {
+      // The newer half of the writes missed the key, and the older half hit it.
+      expect possibilities.count(it => it.condition.holds(p => p.number < size / 2)) == 1
+    })
+  })
+}
+
 type WideCall =
   | placeholder
   | write
