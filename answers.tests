@@ -33,3 +33,18 @@ test "exactly one condition holds, whichever placeholders are the key" {
 
   expect holding.size == 1 and holding[0].value == expected
 }
+
+test "testing all of a read's conditions asks about each placeholder at most twice" (
+  is_key: List<Bool>,
+) {
+  contenders = List.filled_by(is_key.size, number => Placeholder { number })
+  answer = possibilities(contenders, List.filled_by(is_key.size + 1, position => some(position)))
+  var times_asked = List.filled(is_key.size, 0)
+  holding = answer.filter(it => it.condition.holds(p => {
+    times_asked[p.number] += 1
+    is_key[p.number]
+  }))
+
+  expect holding.size == 1 and holding[0].value == (is_key.find(true) else is_key.size)
+  expect times_asked.all(times => times <= 2)
+}
