@@ -46,7 +46,7 @@ Each possibility from `read` has a `value`, which is none if nothing would have 
 Use a placeholder only with the map that made it, or with a copy that was made after it. Another map panics if it has no placeholder of that number, and otherwise takes it for its own.
 
 ## Costs
-No call but `keys` and `to_map` looks at the whole map. `write`, `narrow` and `settle` take a step for each of the placeholder's keys, `placeholder` and `narrow` one for each key in their list, `read` one for each possibility, and `put` and `rule_out` just one. A call also takes a step for each older write that it hides, and a step may search the writes to one key. These are averages, since a table sometimes has to grow. `read` and `to_map` copy the values that they return. A million placeholders that contend for one key are made, written, read and settled in about a second, and take about 500 MB (test/scale.stet).
+No call but `keys` and `to_map` looks at the whole map. `write`, `narrow` and `settle` take a step for each of the placeholder's keys, `placeholder` and `narrow` one for each key in their list, `read` one for each possibility, and `put` and `rule_out` just one. A call also takes a step for each older write that it hides, and a step may search the writes to one key. These are averages, since a table sometimes has to grow. `read` and `to_map` copy the values that they return. Calling `holds` on all of a read's conditions takes a step or two for each, but listing or printing them all is quadratic, since each names the placeholders before it. A million placeholders that contend for one key are made, written, read and settled in about a second, and take about 500 MB (test/scale.stet).
 
 A discarded write's value is freed at once. A placeholder's remaining keys are kept for as long as the map is, even if nothing uses it any more, and the room for its other keys is given back as it's narrowed. So a copy of a map costs about as much as if its placeholders had started with the keys that they have now. A key that many writes once contended for can keep some kilobytes until they're all gone, which a copy doesn't pay for.
 

@@ -38,7 +38,10 @@ pub fn Condition.holds(self, is_the_key: fn(Placeholder) -> Bool) -> Bool {
       and every miss in @misses() { not is_the_key(miss) })
 
   if @hit() is some(hit) and not is_the_key(hit) { return false }
-  not @misses().any(miss => is_the_key(miss))
+
+  // From the end, the search stops at the nearest one that hit the key. So no two conditions of a
+  // read search the same stretch, and testing them all takes linear time.
+  @misses().find_last_where(miss => is_the_key(miss)) is none
 }
 
 // Puts the condition in words, as in "if #0 is the key and #2 isn't".
