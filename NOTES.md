@@ -1,8 +1,10 @@
 # Notes
 
 ## Open questions about the spec
+- **Must a map notice a placeholder that isn't its own?** We say no. A placeholder is just a number, so if two copies of a map each make one, the two are equal, and a write through the wrong one silently goes to the other's keys. Noticing would take an id from outside the map, such as a random number or one from the caller.
+- **Should a caller be able to release a placeholder?** We say no, since the spec only discards writes. So each one costs memory, and about 100 bytes or more in every copy, for as long as the map lasts.
 - **Is removing a key a write?** The spec doesn't mention removal, so there is none. A caller who needs it can store optional values, and write none.
-- **Can a write matter if it stores the value that was there anyway?** We say yes. The map never compares values, so it keeps such a write, and a read lists the value once for each write that could have left it.
+- **Can a write matter if it stores the value that was there anyway?** We say yes. The map never compares values, so it keeps such a write, a read lists the value once for each write that could have left it, and `to_map` can give none although the contents are certain.
 - **Can placeholders depend on each other,** as in "these two are different keys"? We say no. Each may be any of its keys, whatever the others are.
 
 ## Rules that must always hold
@@ -19,4 +21,4 @@
 - Ruling out a key that the placeholder already couldn't be does nothing.
 - A placeholder can be written through any number of times, before or after it's settled.
 - A write keeps its place in the order when its placeholder is settled. It doesn't become the newest.
-- `keys`, `possible_keys` and `to_map` promise no order.
+- `keys`, `possible_keys` and `to_map` promise no order. So the settled contents are `==` to an ordinary Map's, but a loop may visit them in another order.

@@ -43,7 +43,7 @@ A call that would leave a placeholder with no key fails with `NoKeyLeft`.
 
 Each possibility from `read` has a `value`, which is none if nothing would have been written to the key, and a `condition`. A condition's `hit()` is the placeholder that has to be the key, if there is one, and its `misses()` are those that have to be some other key. `holds(is_the_key)` evaluates it. A placeholder's `number` counts from 0, so a list can hold your own names for them.
 
-Use a placeholder only with the map that made it, or with a copy that was made after it. Another map panics if it has no placeholder of that number, and otherwise takes it for its own.
+Use a placeholder only with the map that made it, or with a copy that was made after it. Another map panics if it has no placeholder of that number, and otherwise silently takes it for its own. Take care when you branch or backtrack: two copies of a map give the same numbers to the placeholders that they make next, and `==` can't tell those apart.
 
 ## Costs
 No call but `keys` and `to_map` looks at the whole map. `write`, `narrow` and `settle` take a step for each of the placeholder's keys, `placeholder` and `narrow` one for each key in their list, `read` one for each possibility, and `put` and `rule_out` just one. A call also takes a step for each older write that it hides, and a step may search the writes to one key. These are averages, since a table sometimes has to grow. `read` and `to_map` copy the values that they return. Calling `holds` on all of a read's conditions takes a step or two for each, but listing or printing them all is quadratic, since each names the placeholders before it. A million placeholders that contend for one key are made, written, read and settled in about a second, and take about 500 MB (test/scale.stet).
@@ -51,7 +51,7 @@ No call but `keys` and `to_map` looks at the whole map. `write`, `narrow` and `s
 A discarded write's value is freed at once. A placeholder's remaining keys are kept for as long as the map is, even if nothing uses it any more, and the room for its other keys is given back as it's narrowed. So a copy of a map costs about as much as if its placeholders had started with the keys that they have now. A key that many writes once contended for can keep some kilobytes until they're all gone, which a copy doesn't pay for.
 
 ## What's proved
-For any sequence of calls:
+For any sequence of calls with the map's own placeholders:
 - Whichever allowed keys the placeholders turn out to be, exactly one of a read's conditions holds, and its value is what an ordinary map would hold after the same writes in order. So the true value is always among those returned.
 - Every possibility that a read returns can really happen. They come newest write first, and no write comes twice.
 - A condition names only placeholders that may be the key and may be another. Its misses are the hits of the possibilities before it, and only the last possibility has no hit.
@@ -60,7 +60,7 @@ For any sequence of calls:
 - `keys` gives just the keys that hold a value under some choice of the placeholders' keys.
 - A write is kept only while some choice of keys leaves it as a key's last write, and `write_count` is the number of such writes.
 - `to_map` gives none exactly when one of those writes went through a placeholder that isn't settled, so never once they're all settled. Whenever it gives the contents, they equal the ordinary map's.
-- No index or lookup in the package's own code can fail, given the map's own placeholders.
+- No index or lookup in the package's own code can fail.
 
 ### Where the proofs stop
 - The code is generic, and the proofs are checked for three maps: from Int to Int, from Text to Text, and from a record with two fields to a list of Text (proved.stet).
