@@ -32,6 +32,8 @@ fn narrowing_adds_nothing<K: Key + Copy + Owned, V: Equal + Copy + Owned>(
 fn make_every_call<K: Key + Copy + Owned, V: Equal + Copy + Owned>(keys: [K], key: K, value: V) {
   var map = UncertainMap<K, V>.new()
   placeholder = map.placeholder(keys)
+  map.set_label(1)
+  _ = map.owns(placeholder)
   map.put(key, value)
   map.write(placeholder, value)
   _ = narrowing_adds_nothing(edit map, placeholder, :narrow(keys), key)

@@ -17,6 +17,9 @@ pub type Possibility<V: Owned> = answers.Possibility<V>
 pub type Condition = answers.Condition
 
 pub type UncertainMap<K: Key + Copy + Owned, V: Owned> {
+  // The caller's name for this branch. A copy starts with the same one.
+  pub readonly label: Int,
+
   // The keys that each placeholder may still be, by its number.
   candidates: List<Set<K>>,
   writes: Writes<K, V>,
@@ -71,8 +74,22 @@ NoKeyLeft is Shown {
 
 pub fn UncertainMap.new() -> UncertainMap<K, V> {
   claim result.candidates.is_empty() and result.history.is_empty()
+  claim result.label == 0
 
-  UncertainMap { candidates: [], writes: Writes.new(), history: proof_only([]) }
+  UncertainMap { label: 0, candidates: [], writes: Writes.new(), history: proof_only([]) }
+}
+
+pub fn UncertainMap.set_label(edit self, label: Int) {
+  claim identical(self, UncertainMap { ..old self, label })
+
+  @label = label
+}
+
+// Whether the other calls will accept a placeholder.
+pub fn UncertainMap.owns(self, placeholder: Placeholder) -> Bool {
+  claim never panics
+
+  placeholder.number < @candidates.size
 }
 
 // Makes a placeholder that may be any of these keys, whatever the other placeholders are. A key
@@ -96,7 +113,7 @@ pub fn UncertainMap.placeholder(edit self, keys: [K]) -> Placeholder fails NoKey
 
 // The keys that a placeholder may still be.
 pub fn UncertainMap.possible_keys(self, placeholder: Placeholder) -> read Set<K> {
-  require placeholder.number < @candidates.size
+  require @owns(placeholder)
 
   claim every key: K { result.has(key) == @may_be(:through(placeholder), key) }
 
@@ -105,7 +122,7 @@ pub fn UncertainMap.possible_keys(self, placeholder: Placeholder) -> read Set<K>
 
 // Returns a placeholder's key, once it has only one left.
 pub fn UncertainMap.settled_key(self, placeholder: Placeholder) -> K? {
-  require placeholder.number < @candidates.size
+  require @owns(placeholder)
 
   claim (result is not none) == (@candidates[placeholder.number].size == 1)
   claim if result is some(key) {
@@ -127,7 +144,7 @@ pub fn UncertainMap.put(edit self, key: K, take value: V) {
 
 // Writes to whichever key the placeholder turns out to be.
 pub fn UncertainMap.write(edit self, placeholder: Placeholder, take value: V) {
-  require placeholder.number < @candidates.size
+  require @owns(placeholder)
 
   claim identical(
     @history,
@@ -146,7 +163,7 @@ pub fn UncertainMap.write(edit self, placeholder: Placeholder, take value: V) {
 // Says that a placeholder is one of these keys. Any that it already couldn't be are ignored. If
 // that's all of them, it fails and changes nothing.
 pub fn UncertainMap.narrow(edit self, placeholder: Placeholder, keys: [K]) fails NoKeyLeft {
-  require placeholder.number < @candidates.size
+  require @owns(placeholder)
 
   claim fails == not keys.any(key => (old self).may_be(:through(placeholder), key))
   claim if succeeds {
@@ -167,7 +184,7 @@ pub fn UncertainMap.narrow(edit self, placeholder: Placeholder, keys: [K]) fails
 
 // Says that a placeholder is this key. If it can't be, it fails and changes nothing.
 pub fn UncertainMap.settle(edit self, placeholder: Placeholder, key: K) fails NoKeyLeft {
-  require placeholder.number < @candidates.size
+  require @owns(placeholder)
 
   claim fails == not (old self).may_be(:through(placeholder), key)
   claim if succeeds {
@@ -181,7 +198,7 @@ pub fn UncertainMap.settle(edit self, placeholder: Placeholder, key: K) fails No
 
 // Says that a placeholder isn't this key. If it's the only one left, it fails and changes nothing.
 pub fn UncertainMap.rule_out(edit self, placeholder: Placeholder, key: K) fails NoKeyLeft {
-  require placeholder.number < @candidates.size
+  require @owns(placeholder)
 
   claim fails == (old self).must_be(:through(placeholder), key)
   claim if succeeds {

@@ -198,6 +198,27 @@ test "another map takes a placeholder for its own one of that number" {
   expect map.to_map() == Map<Text, Int>.of_pairs([("x", 1)])
 }
 
+test "a map's label starts at 0, may be any Int, and is passed on to a copy" (label: Int) {
+  var map = Variables.new()
+  expect map.label == 0
+  map.set_label(label)
+  other = copy map
+  expect map.label == label and other.label == label
+}
+
+test "a placeholder from before a split works on both sides" {
+  var map = Variables.new()
+  s = map.placeholder(["x", "y"])
+  map.write(s, 5)
+  var other = copy map
+  other.set_label(7)
+  expect map.label == 0 and map.owns(s) and other.owns(s)
+  map.settle(s, "x")
+  other.settle(s, "y")
+  expect map.to_map() == Map<Text, Int>.of_pairs([("x", 5)])
+  expect other.to_map() == Map<Text, Int>.of_pairs([("y", 5)])
+}
+
 test "a refusal says why" {
   expect "{NoKeyLeft {}}" == "the placeholder would have no possible key"
 }
