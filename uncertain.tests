@@ -173,22 +173,24 @@ test "a placeholder needn't be settled if its write no longer matters" {
 
 type Call = write | narrow | settle | rule_out | possible_keys | settled_key
 
-test "a placeholder that the map hasn't made yet is a caller's mistake" {
+fn expect_panic(map: Variables, call: Call, stranger: Placeholder) {
   sim.allow_panics(1)
-  call = each(Call.all)
-  var other = Variables.new()
-  stranger = other.placeholder(["x", "y"])
   expect tasks.isolated(() => {
-    var map = Variables.new()
+    var mine = copy map
     match call {
-      :write => map.write(stranger, 1)
-      :narrow => map.narrow(stranger, ["x"])
-      :settle => map.settle(stranger, "x")
-      :rule_out => map.rule_out(stranger, "x")
-      :possible_keys => _ = map.possible_keys(stranger)
-      :settled_key => _ = map.settled_key(stranger)
+      :write => mine.write(stranger, 2)
+      :narrow => mine.narrow(stranger, ["x"])
+      :settle => mine.settle(stranger, "x")
+      :rule_out => mine.rule_out(stranger, "x")
+      :possible_keys => _ = mine.possible_keys(stranger)
+      :settled_key => _ = mine.settled_key(stranger)
     }
   }) fails tasks.StopReport { reason: :panic, .. }
+}
+
+test "a placeholder that the map hasn't made yet is a caller's mistake" {
+  var other = Variables.new()
+  expect_panic(Variables.new(), each(Call.all), other.placeholder(["x", "y"]))
 }
 
 test "another map takes a placeholder for its own one of that number" {
@@ -217,6 +219,47 @@ test "a placeholder from before a split works on both sides" {
   other.settle(s, "y")
   expect map.to_map() == Map<Text, Int>.of_pairs([("x", 5)])
   expect other.to_map() == Map<Text, Int>.of_pairs([("y", 5)])
+}
+
+test "a branch refuses another branch's placeholder of the same number" {
+  var map = Variables.new()
+  map.put("x", 1)
+  var other = copy map
+  p = map.placeholder(["x", "y"])
+  other.set_label(1)
+  q = other.placeholder(["u", "v"])
+  expect_panic(other, each(Call.all), p)
+  expect p.number == 0 and q.number == 0 and p != q
+  expect map.owns(p) and not map.owns(q)
+  expect other.owns(q) and not other.owns(p)
+}
+
+test "going back to a saved copy leaves the later placeholders behind" {
+  var map = Variables.new()
+  saved = copy map
+  p = map.placeholder(["x", "y"])
+  map = saved
+  map.set_label(2)
+  expect not map.owns(p)
+  q = map.placeholder(["x", "y"])
+  expect map.owns(q) and not map.owns(p)
+}
+
+test "a copy of a copy owns what it inherited, and nothing that was made since" {
+  var first = Variables.new()
+  s = first.placeholder(["x", "y"])
+  var second = copy first
+  second.set_label(1)
+  p = second.placeholder(["x", "y"])
+  var third = copy second
+  third.set_label(2)
+  r = third.placeholder(["x", "y"])
+  t = first.placeholder(["x", "y"])
+  all: List<Placeholder> = [s, p, r, t]
+  expect all.map(it => it.number) == [0, 1, 2, 1]
+  expect all.map(it => first.owns(it)) == [true, false, false, true]
+  expect all.map(it => second.owns(it)) == [true, true, false, false]
+  expect all.map(it => third.owns(it)) == [true, true, true, false]
 }
 
 test "a refusal says why" {
