@@ -27,6 +27,21 @@ fn narrowing_adds_nothing<K: Key + Copy + Owned, V: Equal + Copy + Owned>(
   after.all(now => before.any(earlier => earlier.value == now.value))
 }
 
+// Any two maps make equal placeholders exactly when the numbers and the labels are the same. A map
+// owns just those that equal one it made or inherited, so labels keep branches apart.
+fn labels_tell_placeholders_apart<K: Key + Copy + Owned, V: Owned>(
+  edit one: UncertainMap<K, V>,
+  edit other: UncertainMap<K, V>,
+  keys: [K],
+  other_keys: [K],
+) -> Bool {
+  claim if succeeds { result }
+
+  p = one.placeholder(keys)
+  q = other.placeholder(other_keys)
+  (p == q) == (p.number == q.number and one.label == other.label)
+}
+
 // Generic code is only proved for the types that it's called with, so this makes every call. A call
 // that's added to the package belongs here too.
 fn make_every_call<K: Key + Copy + Owned, V: Equal + Copy + Owned>(keys: [K], key: K, value: V) {
@@ -42,6 +57,8 @@ fn make_every_call<K: Key + Copy + Owned, V: Equal + Copy + Owned>(keys: [K], ke
   _ = map.keys()
   _ = map.to_map()
   _ = map.write_count()
+  var other = copy map
+  _ = labels_tell_placeholders_apart(edit map, edit other, keys, keys)
 
   // Nothing here needs this lemma, but naming it has it proved for these types too.
   proof uncertain.kept_writes_matter(map)

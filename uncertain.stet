@@ -65,6 +65,12 @@ pub type UncertainMap<K: Key + Copy + Owned, V: Owned> {
     }
   }
 
+  // Only making a placeholder changes what a map owns, and only `set_label` changes its label.
+  claim every pub method except [placeholder] {
+    every p: Placeholder { @owns(p) == (old self).owns(p) }
+  }
+  claim every pub method except [set_label] { @label == old @label }
+
 // A placeholder has to be some key, so a call that would leave it with none fails with this.
 pub data NoKeyLeft {}
 
@@ -74,7 +80,7 @@ NoKeyLeft is Shown {
 
 pub fn UncertainMap.new() -> UncertainMap<K, V> {
   claim result.candidates.is_empty() and result.history.is_empty()
-  claim result.label == 0
+  claim result.label == 0 and every p: Placeholder { not result.owns(p) }
 
   UncertainMap { label: 0, candidates: [], writes: Writes.new(), history: proof_only([]) }
 }
@@ -104,6 +110,12 @@ pub fn UncertainMap.placeholder(edit self, keys: [K]) -> Placeholder fails NoKey
       and every key: K { @candidates[result.number].has(key) == keys.has(key) }
   } else {
     identical(@candidates, old @candidates)
+  }
+
+  // The map gains just this placeholder, which it didn't own before.
+  claim if succeeds { not (old self).owns(result) }
+  claim every p: Placeholder {
+    @owns(p) == ((old self).owns(p) or (succeeds and p == result))
   }
 
   if keys.is_empty() { fail NoKeyLeft {} }
