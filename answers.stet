@@ -1,9 +1,9 @@
 // What a read returns: the values that a key might hold, and the condition for each.
 
 // Stands for a key that's only known to be one of several. A map numbers its placeholders from 0,
-// in the order that it made them. Nothing ties one to its map, so use it only with that map, or
-// with a copy that was made after it.
-pub type Placeholder { pub readonly number: Size }
+// in the order that it made them, and gives each the label that the map had at the time. Two are
+// equal when both of those are.
+pub type Placeholder { pub readonly number: Size, pub readonly label: Int }
 
 pub Placeholder is Equal
 
@@ -11,7 +11,9 @@ Placeholder is Shown {
   fn text(self) -> Text { "#{@number}" }
 }
 
-internal fn Placeholder.numbered(number: Size) -> Placeholder { Placeholder { number } }
+internal fn Placeholder.new(number: Size, label: Int) -> Placeholder {
+  Placeholder { number, label }
+}
 
 // One thing that a key might hold. The value is none if nothing would have been written there.
 pub data Possibility<V: Owned> { value: V?, condition: Condition }

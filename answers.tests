@@ -1,6 +1,6 @@
 // Three uncertain writes, of which #2's is the newest, to a key that held nothing.
 fn three_contenders() -> List<Possibility<Int>> {
-  possibilities([2, 0, 1].map(number => Placeholder { number }), [30, 20, 10, none])
+  possibilities([2, 0, 1].map(number => Placeholder { number, label: 0 }), [30, 20, 10, none])
 }
 
 test "a write wins if it hit the key and the newer ones missed" {
@@ -37,7 +37,7 @@ test "exactly one condition holds, whichever placeholders are the key" {
 test "testing all of a read's conditions asks about each placeholder at most twice" (
   is_key: List<Bool>,
 ) {
-  contenders = List.filled_by(is_key.size, number => Placeholder { number })
+  contenders = List.filled_by(is_key.size, number => Placeholder { number, label: 0 })
   answer = possibilities(contenders, List.filled_by(is_key.size + 1, position => some(position)))
   var times_asked = List.filled(is_key.size, 0)
   holding = answer.filter(it => it.condition.holds(p => {

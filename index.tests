@@ -1,6 +1,6 @@
 fn with_three_writes() -> Index<Text> {
   var index = Index<Text>.new()
-  for time in [4, 9, 6] { index.add("x", time, Placeholder.numbered(time * 10)) }
+  for time in [4, 9, 6] { index.add("x", time, Placeholder.new(time * 10, 0)) }
   index
 }
 

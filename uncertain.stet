@@ -20,17 +20,20 @@ pub type UncertainMap<K: Key + Copy + Owned, V: Owned> {
   // The caller's name for this branch. A copy starts with the same one.
   pub readonly label: Int,
 
-  // The keys that each placeholder may still be, by its number.
+  // The label that each placeholder was made under, and the keys that it may still be, by its
+  // number.
+  labels: List<Int>,
   candidates: List<Set<K>>,
   writes: Writes<K, V>,
 
   // Every write, by its time. Only proofs see this, so it takes no memory.
   history: ProofOnly<List<Write<K, V>>>,
 }
+  claim @labels.size == @candidates.size
   claim every keys in @candidates { not keys.is_empty() }
   claim @history.size == @writes.clock
   claim every write in @history {
-    if write.target is :through(p) { p.number < @candidates.size }
+    if write.target is :through(p) { @owns(p) }
   }
 
   // A pending write was really made, through a placeholder that isn't settled and may be any key
@@ -82,20 +85,29 @@ pub fn UncertainMap.new() -> UncertainMap<K, V> {
   claim result.candidates.is_empty() and result.history.is_empty()
   claim result.label == 0 and every p: Placeholder { not result.owns(p) }
 
-  UncertainMap { label: 0, candidates: [], writes: Writes.new(), history: proof_only([]) }
+  UncertainMap {
+    label: 0,
+    labels: [],
+    candidates: [],
+    writes: Writes.new(),
+    history: proof_only([]),
+  }
 }
 
+// Labels the placeholders that the map makes from now on. Give each copy a label that no other map
+// has used, since two maps' placeholders are equal if they have the same number and label.
 pub fn UncertainMap.set_label(edit self, label: Int) {
   claim identical(self, UncertainMap { ..old self, label })
 
   @label = label
 }
 
-// Whether the other calls will accept a placeholder.
+// Whether a placeholder equals one that the map made, or inherited by being copied. Every other
+// call that takes a placeholder panics if it doesn't.
 pub fn UncertainMap.owns(self, placeholder: Placeholder) -> Bool {
   claim never panics
 
-  placeholder.number < @candidates.size
+  @labels.get(placeholder.number) == placeholder.label
 }
 
 // Makes a placeholder that may be any of these keys, whatever the other placeholders are. A key
@@ -105,6 +117,7 @@ pub fn UncertainMap.placeholder(edit self, keys: [K]) -> Placeholder fails NoKey
   claim identical(@history, old @history) and identical(@writes, old @writes)
   claim if succeeds {
     result.number == old @candidates.size
+      and result.label == @label
       and @candidates.size == result.number + 1
       and identical(@candidates[..result.number], old @candidates)
       and every key: K { @candidates[result.number].has(key) == keys.has(key) }
@@ -120,7 +133,8 @@ pub fn UncertainMap.placeholder(edit self, keys: [K]) -> Placeholder fails NoKey
 
   if keys.is_empty() { fail NoKeyLeft {} }
   @candidates.push(Set.of(keys))
-  Placeholder.numbered(@candidates.size - 1)
+  @labels.push(@label)
+  Placeholder.new(@candidates.size - 1, @label)
 }
 
 // The keys that a placeholder may still be.
@@ -398,7 +412,7 @@ spec fn picks_out<K: Key + Copy + Owned, V: Owned>(
 spec fn UncertainMap.may_be(self, target: Target<K>, key: K) -> Bool {
   match target {
     :known(known) => known == key
-    :through(p) => p.number < @candidates.size and @candidates[p.number].has(key)
+    :through(p) => @owns(p) and @candidates[p.number].has(key)
   }
 }
 

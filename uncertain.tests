@@ -193,7 +193,7 @@ test "a placeholder that the map hasn't made yet is a caller's mistake" {
   expect_panic(Variables.new(), each(Call.all), other.placeholder(["x", "y"]))
 }
 
-test "another map takes a placeholder for its own one of that number" {
+test "another map takes a placeholder for its own one of that number and label" {
   var map = Variables.new(), other = Variables.new()
   _ = map.placeholder(["x"])
   map.write(other.placeholder(["y", "z"]), 1)
@@ -260,6 +260,41 @@ test "a copy of a copy owns what it inherited, and nothing that was made since" 
   expect all.map(it => first.owns(it)) == [true, false, false, true]
   expect all.map(it => second.owns(it)) == [true, true, false, false]
   expect all.map(it => third.owns(it)) == [true, true, true, false]
+}
+
+test "a read's conditions name the placeholders that were handed out, whatever their labels" {
+  var map = Variables.new()
+  a = map.placeholder(["x", "y"])
+  map.set_label(-3)
+  b = map.placeholder(["x", "y"])
+  map.set_label(0)
+  expect map.owns(a) and map.owns(b) and a.label == 0 and b.label == -3
+  map.write(a, 1)
+  map.write(b, 2)
+  expect shown(map, "x") == [
+    "2 if #1 is the key",
+    "1 if #0 is the key and #1 isn't",
+    "nothing if #1 isn't the key and #0 isn't",
+  ]
+
+  answer = map.read("x")
+  expect answer[0].condition.hit() == b and answer[1].condition.hit() == a
+  expect answer[2].condition.misses() == [b, a]
+}
+
+test "with no label set, two branches still can't tell their placeholders apart" {
+  var map = Variables.new()
+  map.put("x", 1)
+  var other = copy map
+  p = map.placeholder(["x", "y"])
+  q = other.placeholder(["u", "v"])
+  expect p == q and other.owns(p)
+  other.write(p, 2)
+  for key in ["u", "v"] {
+    expect shown(other, key) == ["2 if #0 is the key", "nothing if #0 isn't the key"]
+  }
+
+  expect shown(other, "x") == ["1 always"]
 }
 
 test "a refusal says why" {
