@@ -15,6 +15,9 @@ internal fn Placeholder.new(number: Size, label: Int) -> Placeholder {
   Placeholder { number, label }
 }
 
+// Within one map, a placeholder's number is enough to identify it, and is quicker to look up.
+internal type Number = Size
+
 // One thing that a key might hold. The value is none if nothing would have been written there.
 pub data Possibility<V: Owned> { value: V?, condition: Condition }
 

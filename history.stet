@@ -3,15 +3,15 @@
 //
 // A "world" is one way that the placeholders could turn out. It lists their keys, by number.
 
-import ./answers { Placeholder }
+import ./answers { Number }
 
-internal spec type Target<K: Key + Copy + Owned> = known(K) | through(Placeholder)
+internal spec type Target<K: Key + Copy + Owned> = known(K) | through(Number)
 internal spec data Write<K: Key + Copy + Owned, V: Owned> { target: Target<K>, value: V }
 
 internal spec fn Target.key_in(self, world: [K]) -> K? {
   match self {
     :known(key) => key
-    :through(placeholder) => world.get(placeholder.number)
+    :through(number) => world.get(number)
   }
 }
 

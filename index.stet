@@ -3,11 +3,11 @@
 
 import sorted { SortedMap }
 
-import ./answers { Placeholder }
+import ./answers { Number }
 
 // A key with no writes has no entry, so that it takes no memory.
 internal type Index<K: Key + Copy + Owned> {
-  by_key: Map<K, SortedMap<Int, Placeholder>>,
+  by_key: Map<K, SortedMap<Int, Number>>,
 
   // The most keys that by_key has had since it last gave back its spare room.
   peak_size: Size = 0,
@@ -22,7 +22,7 @@ internal fn Index.new() -> Index<K> {
   Index { by_key: Map() }
 }
 
-internal fn Index.add(edit self, key: K, time: Int, placeholder: Placeholder) {
+internal fn Index.add(edit self, key: K, time: Int, placeholder: Number) {
   claim every k: K {
     every t: Int {
       @at(k, t) == if k == key and t == time { some(placeholder) } else { (old self).at(k, t) }
@@ -56,7 +56,7 @@ internal fn Index.remove(edit self, key: K, time: Int) {
 }
 
 // The placeholder of the key's oldest write, if that was made before `time`.
-internal fn Index.oldest_before(self, key: K, time: Int) -> Placeholder? {
+internal fn Index.oldest_before(self, key: K, time: Int) -> Number? {
   claim if result is some(placeholder) {
     any t in @times(key) { t < time and @at(key, t) == placeholder }
   } else {
@@ -68,7 +68,7 @@ internal fn Index.oldest_before(self, key: K, time: Int) -> Placeholder? {
   if oldest.key < time { oldest.value } else { none }
 }
 
-internal fn Index.newest_first(self, key: K) -> List<Placeholder> {
+internal fn Index.newest_first(self, key: K) -> List<Number> {
   spec times = @times(key)
 
   claim result.size == times.size
@@ -81,7 +81,7 @@ internal fn Index.newest_first(self, key: K) -> List<Placeholder> {
 }
 
 // The placeholder whose write to a key was made at this time.
-internal spec fn Index.at(self, key: K, time: Int) -> Placeholder? {
+internal spec fn Index.at(self, key: K, time: Int) -> Number? {
   timeline = @by_key.get(key) else return none
   timeline.get(time)
 }

@@ -1,13 +1,13 @@
 fn with_three_writes() -> Index<Text> {
   var index = Index<Text>.new()
-  for time in [4, 9, 6] { index.add("x", time, Placeholder.new(time * 10, 0)) }
+  for time in [4, 9, 6] { index.add("x", time, time * 10) }
   index
 }
 
 test "a key's writes are ordered by time" {
   index = with_three_writes()
-  expect index.newest_first("x").map(placeholder => placeholder.number) == [90, 60, 40]
-  expect index.oldest_before("x", 5)?.number == 40
+  expect index.newest_first("x") == [90, 60, 40]
+  expect index.oldest_before("x", 5) == 40
   expect index.oldest_before("x", 4) is none
   expect index.newest_first("y").is_empty() and index.oldest_before("y", 5) is none
 }
@@ -15,7 +15,7 @@ test "a key's writes are ordered by time" {
 test "a key is forgotten along with its last write" {
   var index = with_three_writes()
   index.remove("x", 6)
-  expect index.newest_first("x").map(placeholder => placeholder.number) == [90, 40]
+  expect index.newest_first("x") == [90, 40]
   index.remove("x", 4)
   index.remove("x", 9)
   expect index.by_key.is_empty()

@@ -7,7 +7,7 @@ must only panic explicitly
 
 part proofs/lemmas
 
-import ./answers
+import ./answers { Number }
 import ./history { Target, Write, last_write_to, ordinary_map }
 import ./room
 import ./writes { Writes }
@@ -33,16 +33,16 @@ pub type UncertainMap<K: Key + Copy + Owned, V: Owned> {
   claim every keys in @candidates { not keys.is_empty() }
   claim @history.size == @writes.clock
   claim every write in @history {
-    if write.target is :through(p) { @owns(p) }
+    if write.target is :through(p) { p < @candidates.size }
   }
 
   // A pending write was really made, through a placeholder that isn't settled and may be any key
   // that the write reaches.
-  claim every p: Placeholder {
+  claim every p: Number {
     every key: K {
       if @writes.write_at(p, key) is some(write) {
         @may_be(:through(p), key)
-          and @candidates[p.number].size > 1
+          and @candidates[p].size > 1
           and identical(
             @history.get(write.time),
             some(Write { target: :through(p), value: write.value }),
@@ -141,7 +141,9 @@ pub fn UncertainMap.placeholder(edit self, keys: [K]) -> Placeholder fails NoKey
 pub fn UncertainMap.possible_keys(self, placeholder: Placeholder) -> read Set<K> {
   require @owns(placeholder)
 
-  claim every key: K { result.has(key) == @may_be(:through(placeholder), key) }
+  claim every key: K {
+    result.has(key) == @may_be(:through(placeholder.number), key)
+  }
 
   @candidates[placeholder.number]
 }
@@ -152,7 +154,7 @@ pub fn UncertainMap.settled_key(self, placeholder: Placeholder) -> K? {
 
   claim (result is not none) == (@candidates[placeholder.number].size == 1)
   claim if result is some(key) {
-    @may_be(:through(placeholder), key) and @must_be(:through(placeholder), key)
+    @may_be(:through(placeholder.number), key) and @must_be(:through(placeholder.number), key)
   }
 
   keys = @candidates[placeholder.number]
@@ -174,15 +176,15 @@ pub fn UncertainMap.write(edit self, placeholder: Placeholder, take value: V) {
 
   claim identical(
     @history,
-    old @history + [Write { target: :through(placeholder), value: old value }],
+    old @history + [Write { target: :through(placeholder.number), value: old value }],
   )
   claim identical(@candidates, old @candidates)
 
   settled = @settled_key(placeholder)
-  @history = proof_only(@history + [Write { target: :through(placeholder), value }])
+  @history = proof_only(@history + [Write { target: :through(placeholder.number), value }])
   match settled {
     some(key) => @writes.add_certain(key, value)
-    none => @writes.add_pending(placeholder, @candidates[placeholder.number], value)
+    none => @writes.add_pending(placeholder.number, @candidates[placeholder.number], value)
   }
 }
 
@@ -191,7 +193,7 @@ pub fn UncertainMap.write(edit self, placeholder: Placeholder, take value: V) {
 pub fn UncertainMap.narrow(edit self, placeholder: Placeholder, keys: [K]) fails NoKeyLeft {
   require @owns(placeholder)
 
-  claim fails == not keys.any(key => (old self).may_be(:through(placeholder), key))
+  claim fails == not keys.any(key => (old self).may_be(:through(placeholder.number), key))
   claim if succeeds {
     @narrowed(old self, placeholder, key => keys.has(key))
   } else {
@@ -212,7 +214,7 @@ pub fn UncertainMap.narrow(edit self, placeholder: Placeholder, keys: [K]) fails
 pub fn UncertainMap.settle(edit self, placeholder: Placeholder, key: K) fails NoKeyLeft {
   require @owns(placeholder)
 
-  claim fails == not (old self).may_be(:through(placeholder), key)
+  claim fails == not (old self).may_be(:through(placeholder.number), key)
   claim if succeeds {
     @narrowed(old self, placeholder, k => k == key)
   } else {
@@ -226,7 +228,7 @@ pub fn UncertainMap.settle(edit self, placeholder: Placeholder, key: K) fails No
 pub fn UncertainMap.rule_out(edit self, placeholder: Placeholder, key: K) fails NoKeyLeft {
   require @owns(placeholder)
 
-  claim fails == (old self).must_be(:through(placeholder), key)
+  claim fails == (old self).must_be(:through(placeholder.number), key)
   claim if succeeds {
     @narrowed(old self, placeholder, k => k != key)
   } else {
@@ -238,8 +240,8 @@ pub fn UncertainMap.rule_out(edit self, placeholder: Placeholder, key: K) fails 
   if keys.size == 1 { fail NoKeyLeft {} }
   keys.swap_remove(key)
   room.trim(edit keys)
-  @writes.withdraw(placeholder, key)
-  if keys.size == 1 { @writes.confirm(placeholder, keys.key_at(0)) }
+  @writes.withdraw(placeholder.number, key)
+  if keys.size == 1 { @writes.confirm(placeholder.number, keys.key_at(0)) }
 }
 
 // Returns what a key might hold, newest write first. There's always at least one possibility, each
@@ -274,10 +276,11 @@ pub fn UncertainMap.read<K: Key + Copy + Owned, V: Owned + Copy>(
     earlier_possibility_is_newer(self, key, result, j, i)
   }
 
-  // A condition asks only about placeholders that may be this key, and may be another.
+  // A condition asks only about the map's own placeholders that may be this key, and may be
+  // another.
   claim every possibility in result {
     if possibility.condition.hit() is some(hit) {
-      @may_be(:through(hit), key) and @is_unsettled(:through(hit))
+      @owns(hit) and @may_be(:through(hit.number), key) and @is_unsettled(:through(hit.number))
     }
   }
 
@@ -288,7 +291,7 @@ pub fn UncertainMap.read<K: Key + Copy + Owned, V: Owned + Copy>(
       and every j, miss in possibility.condition.misses() { result[j].condition.hit() == miss }
   }
 
-  @writes.read(key)
+  @writes.read(key, @labels)
 }
 
 // The keys that might hold a value, in no particular order.
@@ -412,7 +415,7 @@ spec fn picks_out<K: Key + Copy + Owned, V: Owned>(
 spec fn UncertainMap.may_be(self, target: Target<K>, key: K) -> Bool {
   match target {
     :known(known) => known == key
-    :through(p) => @owns(p) and @candidates[p.number].has(key)
+    :through(p) => p < @candidates.size and @candidates[p].has(key)
   }
 }
 
@@ -421,7 +424,7 @@ spec fn UncertainMap.must_be(self, target: Target<K>, key: K) -> Bool {
 }
 
 spec fn UncertainMap.is_unsettled(self, target: Target<K>) -> Bool {
-  target is :through(p) and @candidates.get(p.number) is some(keys) and keys.size > 1
+  target is :through(p) and @candidates.get(p) is some(keys) and keys.size > 1
 }
 
 // Whether one placeholder kept just the keys that pass a test, and the others and the history of

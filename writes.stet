@@ -1,7 +1,7 @@
 // The writes that can still matter. This module doesn't know which keys a placeholder may be, only
 // where each write might still be seen.
 
-import ./answers { Placeholder, Possibility }
+import ./answers { Number, Placeholder, Possibility }
 import ./index { Index }
 import ./room
 
@@ -15,7 +15,7 @@ internal type Writes<K: Key + Copy + Owned, V: Owned> {
   internal readonly certain: Map<K, V>,
 
   // Writes through one placeholder all go to the same key, so only its latest can matter.
-  internal readonly pending: Map<Placeholder, Pending<K, V>>,
+  internal readonly pending: Map<Number, Pending<K, V>>,
   index: Index<K>,
 
   // The time of the next write.
@@ -61,7 +61,7 @@ internal fn Writes.new() -> Writes<K, V> {
 internal fn Writes.add_certain(edit self, key: K, take value: V) {
   claim @clock == old @clock + 1
   claim @made_certain(old self, key, old @clock, old value)
-  claim every p: Placeholder {
+  claim every p: Number {
     every k: K {
       identical(@write_at(p, k), if k == key { none } else { (old self).write_at(p, k) })
     }
@@ -73,11 +73,11 @@ internal fn Writes.add_certain(edit self, key: K, take value: V) {
   @clock += 1
 }
 
-internal fn Writes.add_pending(edit self, placeholder: Placeholder, keys: Set<K>, take value: V) {
+internal fn Writes.add_pending(edit self, placeholder: Number, keys: Set<K>, take value: V) {
   require not keys.is_empty()
 
   claim @clock == old @clock + 1 and @kept_certain(old self)
-  claim every p: Placeholder {
+  claim every p: Number {
     every k: K {
       identical(
         @write_at(p, k),
@@ -115,9 +115,9 @@ internal fn Writes.add_pending(edit self, placeholder: Placeholder, keys: Set<K>
 }
 
 // Takes a key out of the reach of a placeholder's write, and discards the write if it was the last.
-internal fn Writes.withdraw(edit self, placeholder: Placeholder, key: K) {
+internal fn Writes.withdraw(edit self, placeholder: Number, key: K) {
   claim @clock == old @clock and @kept_certain(old self)
-  claim every p: Placeholder {
+  claim every p: Number {
     every k: K {
       identical(
         @write_at(p, k),
@@ -138,7 +138,7 @@ internal fn Writes.withdraw(edit self, placeholder: Placeholder, key: K) {
 
 // Makes a placeholder's write certain, now that `key` is the only one left in its reach. The write
 // keeps its place in the order, so it hides the older writes to that key but not the newer ones.
-internal fn Writes.confirm(edit self, placeholder: Placeholder, key: K) {
+internal fn Writes.confirm(edit self, placeholder: Number, key: K) {
   proved require every k: K { k == key or @write_at(placeholder, k) is none }
 
   claim @clock == old @clock
@@ -172,7 +172,7 @@ fn Writes.hide_before(edit self, key: K, time: Int) {
 
   while @index.oldest_before(key, time) is some(placeholder) {
     decreases @index.times(key).size
-    invariant every p: Placeholder {
+    invariant every p: Number {
       every k: K {
         identical(@write_at(p, k), (old self).write_at(p, k))
           or (k == key and (old self).is_before(p, k, time) and @write_at(p, k) is none)
@@ -183,10 +183,10 @@ fn Writes.hide_before(edit self, key: K, time: Int) {
   }
 }
 
-fn Writes.remove_pending(edit self, placeholder: Placeholder) -> Pending<K, V>? {
+fn Writes.remove_pending(edit self, placeholder: Number) -> Pending<K, V>? {
   claim @clock == old @clock and @kept_certain(old self)
   claim identical(result, (old @pending).get(placeholder))
-  claim every p: Placeholder {
+  claim every p: Number {
     identical(@pending.get(p), if p == placeholder { none } else { (old @pending).get(p) })
   }
 
@@ -209,15 +209,23 @@ fn Writes.remove_pending(edit self, placeholder: Placeholder) -> Pending<K, V>? 
   write
 }
 
+// `labels` has each placeholder's label, by its number.
 internal fn Writes.read<K: Key + Copy + Owned, V: Owned + Copy>(
   self,
   key: K,
+  labels: [Int],
 ) -> List<Possibility<V>> {
-  claim @is_answer(key, result)
+  proved require every p: Number { @write_at(p, key) is none or p < labels.size }
 
-  contenders = @index.newest_first(key)
-  var values: List<V?> = contenders.map(placeholder => some(@pending[placeholder].value))
+  claim @is_answer(key, result)
+  claim every possibility in result {
+    if possibility.condition.hit() is some(hit) { labels.get(hit.number) == hit.label }
+  }
+
+  numbers = @index.newest_first(key)
+  var values: List<V?> = numbers.map(number => some(@pending[number].value))
   values.push(@certain.get(key))
+  contenders = numbers.map(number => Placeholder.new(number, labels[number]))
   answers.possibilities(contenders, values)
 }
 
@@ -245,12 +253,12 @@ internal fn Writes.keys(self) -> Set<K> {
 internal data Stamped<V: Owned> { time: Int, value: V }
 
 // A placeholder's pending write, if the key might hold it.
-internal spec fn Writes.write_at(self, placeholder: Placeholder, key: K) -> Stamped<V>? {
+internal spec fn Writes.write_at(self, placeholder: Number, key: K) -> Stamped<V>? {
   write = @pending.get(placeholder) else return none
   if write.reach.has(key) { Stamped { time: write.time, value: write.value } } else { none }
 }
 
-internal spec fn Writes.is_before(self, placeholder: Placeholder, key: K, time: Int) -> Bool {
+internal spec fn Writes.is_before(self, placeholder: Number, key: K, time: Int) -> Bool {
   @write_at(placeholder, key) is some(write) and write.time < time
 }
 
@@ -263,7 +271,7 @@ internal spec fn Writes.kept_certain(self, before: Writes<K, V>) -> Bool {
 
 // Whether `key` lost the pending writes from before `time`, and nothing else changed among them.
 internal spec fn Writes.hid_before(self, before: Writes<K, V>, key: K, time: Int) -> Bool {
-  every p: Placeholder {
+  every p: Number {
     every k: K {
       if k == key and before.is_before(p, k, time) {
         @write_at(p, k) is none
@@ -301,14 +309,16 @@ internal spec fn Writes.is_answer(self, key: K, answer: [Possibility<V>]) -> Boo
         and possibility.condition.misses() == contenders[..i]
     })
     and (every i, p in contenders {
-      @write_at(p, key) is some(write) and identical(answer[i].value, some(write.value))
+      @write_at(p.number, key) is some(write) and identical(answer[i].value, some(write.value))
     })
     and (every i, p in contenders {
-      every j in 0..i { @time_of(contenders[j]) > @time_of(p) }
+      every j in 0..i { @time_of(contenders[j].number) > @time_of(p.number) }
     })
-    and every p: Placeholder { @write_at(p, key) is none or contenders.has(p) }
+    and every p: Number {
+      @write_at(p, key) is none or any contender in contenders { contender.number == p }
+    }
 }
 
-internal spec fn Writes.time_of(self, placeholder: Placeholder) -> Int {
+internal spec fn Writes.time_of(self, placeholder: Number) -> Int {
   @pending.get(placeholder)?.time else -1
 }

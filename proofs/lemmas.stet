@@ -13,13 +13,13 @@ proof fn last_write_is_kept<K: Key + Copy + Owned, V: Owned>(
   spec last = last_write_to(key, map.history, world)
 
   claim last >= map.writes.certain_time(key)
-  claim every p: Placeholder {
-    if map.writes.write_at(p, key) is some(write) and world[p.number] == key { write.time <= last }
+  claim every p: Number {
+    if map.writes.write_at(p, key) is some(write) and world[p] == key { write.time <= last }
   }
 
   claim if last > map.writes.certain_time(key) {
     map.history[last].target is :through(p)
-      and world[p.number] == key
+      and world[p] == key
       and map.writes.write_at(p, key) is some(write)
       and write.time == last
   }
@@ -69,7 +69,7 @@ proof fn condition_picks_its_write<K: Key + Copy + Owned, V: Owned>(
 
   claim if map.allows(world) and holds_in(answer[i].condition, key, world) {
     last_write_to(key, map.history, world) == match answer[i].condition.hit() {
-      some(hit) => map.writes.time_of(hit)
+      some(hit) => map.writes.time_of(hit.number)
       none => map.writes.certain_time(key)
     }
   }
@@ -122,17 +122,17 @@ spec fn other_than<K: Key + Copy + Owned>(key: K, keys: Set<K>) -> K {
 spec fn world_where<K: Key + Copy + Owned, V: Owned>(
   map: UncertainMap<K, V>,
   key: K,
-  hit: Placeholder?,
+  hit: Number?,
 ) -> [K] {
   require if hit is some(p) { map.writes.write_at(p, key) is not none }
 
   claim map.allows(result)
-  claim every p: Placeholder {
-    if map.writes.write_at(p, key) is not none { (result[p.number] == key) == (hit == p) }
+  claim every p: Number {
+    if map.writes.write_at(p, key) is not none { (result[p] == key) == (hit == p) }
   }
 
   all_miss = map.candidates.map(keys => other_than(key, keys))
-  if hit is some(p) { all_miss.with_item_at(p.number, key) } else { all_miss }
+  if hit is some(p) { all_miss.with_item_at(p, key) } else { all_miss }
 }
 
 proof fn possibility_can_happen<K: Key + Copy + Owned, V: Owned>(
@@ -148,7 +148,7 @@ proof fn possibility_can_happen<K: Key + Copy + Owned, V: Owned>(
     map.allows(world) and holds_in(possibility.condition, key, world)
   }
 
-  world = world_where(map, key, possibility.condition.hit())
+  world = world_where(map, key, possibility.condition.hit()?.number)
   prove map.allows(world) and holds_in(possibility.condition, key, world)
 }
 
@@ -161,7 +161,7 @@ proof fn certain_can_be_seen<K: Key + Copy + Owned, V: Owned>(map: UncertainMap<
 proof fn pending_can_be_seen<K: Key + Copy + Owned, V: Owned>(
   map: UncertainMap<K, V>,
   key: K,
-  p: Placeholder,
+  p: Number,
 ) {
   require map.writes.write_at(p, key) is not none
 
@@ -234,7 +234,7 @@ proof fn unsettled_writes_are_pending<K: Key + Copy + Owned, V: Owned>(map: Unce
     } by {
       seen_write_is_kept(map, key, time)
       if write.target is :through(p) {
-        prove map.may_be(write.target, other_than(key, map.candidates[p.number]))
+        prove map.may_be(write.target, other_than(key, map.candidates[p]))
       }
     }
   } else {
