@@ -48,6 +48,22 @@ fn steady_turnover(size: Size) {
   }
 }
 
+// Each placeholder has a label of its own, and two branches give out the same numbers.
+fn many_labels(size: Size) {
+  var map = Numbers.new(), other = Numbers.new()
+  for n in 0..size {
+    map.set_label(n)
+    other.set_label(-1 - n)
+    mine = map.placeholder([0, 1])
+    theirs = other.placeholder([0, 1])
+    check(map.owns(mine) and not map.owns(theirs), "a map owns just its own")
+    map.write(mine, n)
+  }
+
+  hits = map.read(0).filter_map(it => it.condition.hit())
+  check(hits.size == size and hits.all(hit => hit.label == hit.number), "each keeps its label")
+}
+
 // Each shape takes a microsecond or so for each item. The limit is on CPU time, and leaves room for
 // a slower machine. tests/costs.tests is what notices a smaller slip.
 fn timed<E: Copy>(name: Str, size: Size, run: concurrent fn() fails E) {
@@ -71,4 +87,5 @@ fn main() {
   timed("one crowded key", size, () => one_crowded_key(size))
   timed("one wide placeholder", size, () => one_wide_placeholder(size))
   timed("steady turnover", size, () => steady_turnover(size))
+  timed("many labels", size, () => many_labels(size))
 }

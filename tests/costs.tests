@@ -49,6 +49,8 @@ type Call =
   | settle_elsewhere
   | rule_out
   | ask
+  | set_label
+  | owns
 
 type Order = oldest_first | newest_first | scattered
 
@@ -81,10 +83,33 @@ test "a call about one placeholder or key doesn't pay for the rest of the map" {
           :settle_elsewhere => map.settle(p, own_key)
           :rule_out => map.rule_out(p, 0)
           :ask => expect map.settled_key(p) is none and map.write_count() == size
+          :set_label => map.set_label(n)
+          :owns => expect map.owns(p)
         }
       }
     })
   })
+}
+
+test "setting a label and asking what a map owns cost the same however many labels it has used" {
+  costs = [small, small * growth].map(size => {
+    var map = Numbers.new()
+    placeholders = List.filled_by(size, n => {
+      map.set_label(n)
+      map.placeholder([0, 1])
+    })
+
+    var owned = 0
+    cost = cost_of(() => {
+      map.set_label(-1)
+      owned = [0, size / 2, size - 1].count(at => map.owns(placeholders[at]))
+    })
+
+    expect owned == 3
+    cost
+  })
+
+  expect costs[0] == costs[1] and costs[0].bytes == 0
 }
 
 type CrowdCall = read | put | keys | to_map

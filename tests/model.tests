@@ -15,6 +15,7 @@ type Step =
   | narrow(Pick, List<Pick>)
   | settle(Pick, Pick)
   | rule_out(Pick, Pick)
+  | set_label(Int)
 
 // With four keys, a small trial can have 4^5 worlds, and each is tried after every step.
 table Scale | max_placeholders: Int {
@@ -136,6 +137,9 @@ fn Trial.apply(edit self, step: Step) {
       out = @key(key_pick)
       @narrow(pick, key => key != out, (edit map, p) => map.rule_out(p, out))
     }
+
+    // The model has no labels, since they mustn't change any answer.
+    :set_label(label) => @map.set_label(label)
   }
 }
 
@@ -165,6 +169,7 @@ fn Trial.narrow(
 fn Trial.compare(self) {
   for number, placeholder in @placeholders {
     allowed = @model.allowed[number]
+    expect @map.owns(placeholder)
     expect @map.possible_keys(placeholder) == Set.of(allowed)
     expect @map.settled_key(placeholder) == if allowed.size == 1 { allowed.first() } else { none }
   }
@@ -184,6 +189,9 @@ fn Trial.compare_with_search(self) {
     contenders = possibilities[offered.size - 1].condition.misses()
     expect contenders.map(p => Target<K>.through(p.number))
       == offered[..offered.size - 1].map(position => @model.writes[position])
+
+    expect contenders.all(p => p == @placeholders[p.number])
+    expect possibilities.filter_map(it => it.condition.hit()) == contenders
 
     kept.extend(offered.filter(position => position >= 0))
     if offered[0] >= 0 { held.add(key) }
@@ -246,7 +254,9 @@ fn Trial.play(take self, steps: [Step], pick: Pick) {
 const pile: List<Step> = [
   :make([0, 1, 2]),
   :make([0, 1, 3]),
+  :set_label(-1),
   :make([0, 2, 3]),
+  :set_label(2),
   :make([1, 2, 0]),
   :write(2),
   :write(0),
