@@ -42,12 +42,31 @@ fn labels_tell_placeholders_apart<K: Key + Copy + Owned, V: Owned>(
   (p == q) == (p.number == q.number and one.label == other.label)
 }
 
+// Setting a label changes nothing that a map says about its keys, its writes or its placeholders.
+fn label_changes_no_answer<K: Key + Copy + Owned, V: Copy + Owned>(
+  edit map: UncertainMap<K, V>,
+  label: Int,
+  placeholder: Placeholder,
+  key: K,
+) {
+  claim identical(map.read(key), (old map).read(key))
+  claim identical(map.keys(), (old map).keys()) and identical(map.to_map(), (old map).to_map())
+  claim map.write_count() == (old map).write_count()
+  claim map.owns(placeholder) == (old map).owns(placeholder)
+  claim if map.owns(placeholder) {
+    identical(map.possible_keys(placeholder), (old map).possible_keys(placeholder))
+      and map.settled_key(placeholder) == (old map).settled_key(placeholder)
+  }
+
+  map.set_label(label)
+}
+
 // Generic code is only proved for the types that it's called with, so this makes every call. A call
 // that's added to the package belongs here too.
 fn make_every_call<K: Key + Copy + Owned, V: Equal + Copy + Owned>(keys: [K], key: K, value: V) {
   var map = UncertainMap<K, V>.new()
   placeholder = map.placeholder(keys)
-  map.set_label(1)
+  label_changes_no_answer(edit map, 1, placeholder, key)
   _ = map.owns(placeholder)
   map.put(key, value)
   map.write(placeholder, value)

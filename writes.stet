@@ -150,6 +150,16 @@ internal fn Writes.confirm(edit self, placeholder: Number, key: K) {
 
   claim @hid_before(old self, key, (old self).time_of(placeholder) + 1)
 
+  // So a write is only dropped where the certain value is now at least as new.
+  claim every k: K { @certain_time(k) >= (old self).certain_time(k) }
+  claim every p: Number {
+    every k: K {
+      if (old self).write_at(p, k) is some(write) and write.time > @certain_time(k) {
+        identical(@write_at(p, k), some(write))
+      }
+    }
+  }
+
   write = @remove_pending(placeholder) else return
   prove write.reach.has(write.reach.key_at(0))
   prove (old self).write_at(placeholder, write.reach.key_at(0)) is not none
