@@ -38,15 +38,48 @@ demo/main.stet is a longer example. Build it with `stet build demo/main.stet -o 
 | `keys()` | Gives the keys that might hold a value. |
 | `to_map()` | Gives the contents as an ordinary Map, or none while a write to an unknown key is being kept. |
 | `write_count()` | Counts the writes that are being kept. |
+| `label`, `set_label(label)` | Give and set the map's label, which is any Int, and 0 at first. |
+| `owns(placeholder)` | Says whether the placeholder equals one that the map made, or inherited by being copied. |
 
-A call that would leave a placeholder with no key fails with `NoKeyLeft`.
+A call that would leave a placeholder with no key fails with `NoKeyLeft`. Every call that takes a placeholder, but `owns`, panics if the map doesn't own it.
 
 Each possibility from `read` has a `value`, which is none if nothing would have been written to the key, and a `condition`. A condition's `hit()` is the placeholder that has to be the key, if there is one, and its `misses()` are those that have to be some other key. `holds(is_the_key)` evaluates it. A placeholder's `number` counts from 0, so a list can hold your own names for them.
 
-Use a placeholder only with the map that made it, or with a copy that was made after it. Another map panics if it has no placeholder of that number, and otherwise silently takes it for its own. Take care when you branch or backtrack: two copies of a map give the same numbers to the placeholders that they make next, and `==` can't tell those apart.
+## Branching and going back
+A placeholder keeps the `label` that its map had when it was made, and two are equal exactly when their numbers and their labels both are. So one that was made before a copy works on both sides, whatever their labels become.
+
+**Two maps that make a placeholder of the same number under the same label can't be told apart.** Each silently takes the other's for its own, and gives wrong answers. A copy starts with its source's label, and every new map with 0, so that's what happens unless you set one.
+
+Give a map a label that no other has used each time that you branch, go back to a saved copy or start another map. Count the labels outside the maps, since `map.label + 1` would repeat whenever you went back.
+
+```stet
+import local/uncertain { UncertainMap }
+
+fn main() {
+  var last_label = 0
+  var map = UncertainMap<Text, Int>.new()
+  early = map.placeholder(["x", "y"])
+  saved = copy map
+
+  // Branch. The original keeps its label, and the copy gets a new one.
+  var branch = copy map
+  last_label += 1
+  branch.set_label(last_label)
+  p = map.placeholder(["x", "y"])
+  q = branch.placeholder(["u", "v"])
+  Console.print("{branch.owns(early)} {branch.owns(p)} {branch.owns(q)}")  // true false true
+
+  // Go back. The saved copy has the label that p was made under, so it needs a new one too.
+  map = saved
+  last_label += 1
+  map.set_label(last_label)
+  r = map.placeholder(["x", "z"])
+  Console.print("{map.owns(early)} {map.owns(p)} {map.owns(r)}")  // true false true
+}
+```
 
 ## Costs
-No call but `keys` and `to_map` looks at the whole map. `write`, `narrow` and `settle` take a step for each of the placeholder's keys, `placeholder` and `narrow` one for each key in their list, `read` one for each possibility, and `put` and `rule_out` just one. A call also takes a step for each older write that it hides, and a step may search the writes to one key. These are averages, since a table sometimes has to grow. `read` and `to_map` copy the values that they return. Calling `holds` on all of a read's conditions takes a step or two for each, but listing or printing them all is quadratic, since each names the placeholders before it. A million placeholders that contend for one key are made, written, read and settled in about a second, and take about 500 MB (test/scale.stet).
+No call but `keys` and `to_map` looks at the whole map. `write`, `narrow` and `settle` take a step for each of the placeholder's keys, `placeholder` and `narrow` one for each key in their list, `read` one for each possibility, and `put` and `rule_out` just one. A call also takes a step for each older write that it hides, and a step may search the writes to one key. These are averages, since a table sometimes has to grow. `set_label` and `owns` take constant time. `read` and `to_map` copy the values that they return. Calling `holds` on all of a read's conditions takes a step or two for each, but listing or printing them all is quadratic, since each names the placeholders before it. A million placeholders that contend for one key are made, written, read and settled in about a second, and take about 600 MB (test/scale.stet).
 
 A discarded write's value is freed at once. A placeholder's remaining keys are kept for as long as the map is, even if nothing uses it any more, and the room for its other keys is given back as it's narrowed. So a copy of a map costs about as much as if its placeholders had started with the keys that they have now. A key that many writes once contended for can keep some kilobytes until they're all gone, which a copy doesn't pay for.
 
@@ -54,24 +87,29 @@ A discarded write's value is freed at once. A placeholder's remaining keys are k
 For any sequence of calls with the map's own placeholders:
 - Whichever allowed keys the placeholders turn out to be, exactly one of a read's conditions holds, and its value is what an ordinary map would hold after the same writes in order. So the true value is always among those returned.
 - Every possibility that a read returns can really happen. They come newest write first, and no write comes twice.
-- A condition names only placeholders that may be the key and may be another. Its misses are the hits of the possibilities before it, and only the last possibility has no hit.
+- A condition names only placeholders that the map owns, and that may be the key and may be another. Its misses are the hits of the possibilities before it, and only the last possibility has no hit.
 - Narrowing, settling or ruling out never adds a value to a read of any key. It drops just the keys that it was told to, is refused exactly when no key would be left, and then changes nothing.
 - `possible_keys` gives just the keys that a placeholder has left, and `settled_key` gives the key exactly when one is left.
 - `keys` gives just the keys that hold a value under some choice of the placeholders' keys.
 - A write is kept only while some choice of keys leaves it as a key's last write, and `write_count` is the number of such writes.
 - `to_map` gives none exactly when one of those writes went through a placeholder that isn't settled, so never once they're all settled. Whenever it gives the contents, they equal the ordinary map's.
+- A new map owns nothing. Making a placeholder adds just that one, which it didn't own before, and no other call changes what it owns. `owns` never panics.
+- A placeholder gets the next number and its map's label. Two that any maps make are equal exactly when their numbers and labels are.
+- The label starts at 0, and only `set_label` changes it. That changes no answer from `read`, `keys`, `to_map`, `write_count`, `owns`, `possible_keys` or `settled_key`.
 - No index or lookup in the package's own code can fail.
 
 ### Where the proofs stop
 - The code is generic, and the proofs are checked for three maps: from Int to Int, from Text to Text, and from a record with two fields to a list of Text (proved.stet).
 - They assume the claims of Stet's own libraries, and are about calls that return. They say nothing about time or memory.
+- A map's own placeholders are those that it `owns`. The proofs can't know that you meant another map's of the same number and label.
 - What a condition means is stated with its `hit()` and `misses()`, which `holds` is proved to follow.
 
 ## What's checked at run time
-A call that takes a placeholder panics if the map has none of that number. The count of writes panics if it passes 63 bits.
+A call that takes a placeholder, other than `owns`, panics if the map doesn't own it. The count of writes panics if it passes 63 bits.
 
 ## What's only tested
-- **Other types, and copies.** tests/model.tests compares every call with a model that keeps every write and tries every choice of keys. It has equal values, Text and record keys, values that own memory, and maps that go on changing beside their copies. With over a thousand writes to one key, or placeholders with dozens of keys, the model searches back through its writes instead.
+- **Other types, and copies.** tests/model.tests compares every call with a model that keeps every write and tries every choice of keys. It has equal values, Text and record keys, values that own memory, labels that change, and maps that go on changing beside their copies. With over a thousand writes to one key, or placeholders with dozens of keys, the model searches back through its writes instead.
+- **Whole families of maps.** The proofs are about one or two maps at a time. tests/branches.tests copies, replaces and labels maps at random, and offers every placeholder to every map. So long as no two make placeholders under the same label, each has to accept just those that it made or inherited, and panic at the rest.
 - **Freeing.** tests/freeing.tests checks that a value is dropped in the very call after which no read could return it, with values that can't be copied.
-- **Costs.** tests/costs.tests counts each call's steps and allocated bytes at two sizes, and fails if they grow much faster than Costs says, or if a contending placeholder allocates over 1,000 bytes. tests/room.tests compares a copy of a narrowed map with a copy of one that knew its keys from the start. test/scale.stet runs a million, and fails at about twenty times the usual CPU time. The 500 MB was measured by hand.
+- **Costs.** tests/costs.tests counts each call's steps and allocated bytes at two sizes, and fails if they grow much faster than Costs says, or if a contending placeholder allocates over 1,000 bytes. tests/room.tests compares a copy of a narrowed map with a copy of one that knew its keys from the start. test/scale.stet runs a million, and fails at about twenty times the usual CPU time. The 600 MB was measured by hand.
 - **The wording** of conditions and of `NoKeyLeft` has example tests.
