@@ -110,6 +110,8 @@ internal fn Writes.add_pending(edit self, placeholder: Number, keys: Set<K>, tak
     @index.add(key, @clock, placeholder)
   }
 
+  // This names a key that shows the reach isn't empty, which the prover is slow to find.
+  prove reach.has(keys.key_at(0))
   @pending[placeholder] = Pending { time: @clock, value, reach }
   @clock += 1
 }
