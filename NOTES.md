@@ -13,6 +13,9 @@ None.
 7. A narrowing that would leave a placeholder with no key is refused, and changes nothing.
 8. So long as no two maps make placeholders under the same label, a map accepts just the placeholders that it made or inherited.
 9. Setting a label never changes what a map says about its keys, its writes or the placeholders that it already has.
+10. When I read through a placeholder, exactly one outcome holds, whichever allowed keys the placeholders turn out to be. Its value is what an ordinary map, given the same writes, would hold at that placeholder's key.
+11. Every outcome can really happen under each of its keys.
+12. Narrowing any placeholder never adds an outcome, or a key to one.
 
 ## Other rules
 - A key that's repeated in a placeholder's list counts once, and a placeholder with one key is settled from the start.
@@ -22,8 +25,8 @@ None.
 
 The owner has decided these:
 - The caller names the branches with labels, so that importers needn't grant the package anything, not even random numbers.
-- Values are never compared, so a write of an equal value is kept like any other. A read lists the value once for each write that could have left it, and `to_map` can give none although the contents are certain.
-- Keys and contents come in no promised order, from `keys`, `possible_keys` or `to_map`. So the settled contents are `==` to an ordinary Map's, but a loop may visit them in another order.
+- Values are never compared, so a write of an equal value is kept like any other. A read, of a key or through a placeholder, lists the value once for each write that could have left it, and `to_map` can give none although the contents are certain.
+- Keys and contents come in no promised order, from `keys`, `possible_keys`, `to_map` or an outcome. So the settled contents are `==` to an ordinary Map's, but a loop may visit them in another order.
 - For now a key can't be removed. A caller who needs that can store optional values, and write none.
 - For now a placeholder can't be released. Each costs memory, and about 100 bytes or more in every copy, for as long as the map lasts.
 - For now placeholders are independent. Each may be any of its keys, whatever the others are.
