@@ -21,10 +21,11 @@ internal type Writes<K: Key + Copy + Owned, V: Owned> {
   // The time of the next write.
   internal readonly clock: Int,
 
-  // When each value in `certain` was written.
-  certain_times: ProofOnly<SpecMap<K, Int>>,
+  // When each value in `certain` was written, by its position there, which never changes. They're
+  // kept apart so that `certain` can be handed out as it is.
+  certain_times: List<Int>,
 }
-  claim @clock >= 0
+  claim @clock >= 0 and @certain_times.size == @certain.size
   claim every key: K {
     @certain.has(key) == (@certain_time(key) >= 0) and -1 <= @certain_time(key) < @clock
   }
@@ -49,13 +50,7 @@ internal type Writes<K: Key + Copy + Owned, V: Owned> {
 internal fn Writes.new() -> Writes<K, V> {
   claim result.clock == 0 and result.certain.is_empty() and result.pending.is_empty()
 
-  Writes {
-    certain: Map(),
-    pending: Map(),
-    index: Index.new(),
-    clock: 0,
-    certain_times: proof_only(SpecMap<K, Int>()),
-  }
+  Writes { certain: Map(), pending: Map(), index: Index.new(), clock: 0, certain_times: [] }
 }
 
 internal fn Writes.add_certain(edit self, key: K, take value: V) {
@@ -68,8 +63,7 @@ internal fn Writes.add_certain(edit self, key: K, take value: V) {
   }
 
   @hide_before(key, @clock)
-  @certain_times = proof_only(@certain_times.with_entry(key, @clock))
-  @certain[key] = value
+  put_with_time(edit @certain, edit @certain_times, key, @clock, value)
   @clock += 1
 }
 
@@ -172,8 +166,42 @@ internal fn Writes.confirm(edit self, placeholder: Number, key: K) {
     not other.reach.has(key) or (@write_at(p, key) is not none and other.time > write.time)
   }
 
-  @certain_times = proof_only(@certain_times.with_entry(key, write.time))
-  @certain[key] = write.value
+  put_with_time(edit @certain, edit @certain_times, key, write.time, write.value)
+}
+
+// When a key's certain value was written, or -1 if it has none.
+internal fn Writes.certain_time(self, key: K) -> Int { time_in(@certain, @certain_times, key) }
+
+fn time_in<K: Key + Copy + Owned, V: Owned>(values: Map<K, V>, times: [Int], key: K) -> Int {
+  proved require times.size == values.size
+
+  at = values.position(key) else return -1
+  times[at]
+}
+
+fn put_with_time<K: Key + Copy + Owned, V: Owned>(
+  edit values: Map<K, V>,
+  edit times: List<Int>,
+  key: K,
+  time: Int,
+  take value: V,
+) {
+  proved require times.size == values.size
+
+  claim times.size == values.size
+  claim every k: K {
+    identical(values.get(k), if k == key { some(old value) } else { (old values).get(k) })
+      and time_in(values, times, k)
+        == if k == key { time } else { time_in(old values, old times, k) }
+  }
+
+  if values.position(key) is some(at) {
+    values.value_at(at) = value
+    times[at] = time
+  } else {
+    values[key] = value
+    times.push(time)
+  }
 }
 
 // Withdraws from a key all the pending writes that were made before `time`.
@@ -273,9 +301,6 @@ internal spec fn Writes.write_at(self, placeholder: Number, key: K) -> Stamped<V
 internal spec fn Writes.is_before(self, placeholder: Number, key: K, time: Int) -> Bool {
   @write_at(placeholder, key) is some(write) and write.time < time
 }
-
-// When a key's certain value was written, or -1 if it has none.
-internal spec fn Writes.certain_time(self, key: K) -> Int { @certain_times.get(key) else -1 }
 
 internal spec fn Writes.kept_certain(self, before: Writes<K, V>) -> Bool {
   identical(@certain, before.certain) and identical(@certain_times, before.certain_times)
