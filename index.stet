@@ -14,6 +14,8 @@ internal type Index<K: Key + Copy + Owned> {
 }
   claim every _, timeline in @by_key { timeline.is_valid() }
 
+internal data Listed { time: Int, placeholder: Number }
+
 internal fn Index.new() -> Index<K> {
   claim every key: K {
     every time: Int { result.at(key, time) is none }
@@ -80,8 +82,20 @@ internal fn Index.newest_first(self, key: K) -> List<Number> {
   placeholders
 }
 
+// The key's writes that were made after `time`, newest first. It doesn't visit the others.
+internal fn Index.newest_after(self, key: K, time: Int) -> List<Listed> {
+  timeline = @by_key.get(key) else return []
+  var found = List<Listed>()
+  for entry in timeline.iter().greater_than(time) {
+    found.push(Listed { time: entry.key, placeholder: entry.value })
+  }
+
+  found.reverse()
+  found
+}
+
 // The placeholder whose write to a key was made at this time.
-internal spec fn Index.at(self, key: K, time: Int) -> Number? {
+internal fn Index.at(self, key: K, time: Int) -> Number? {
   timeline = @by_key.get(key) else return none
   timeline.get(time)
 }

@@ -20,3 +20,11 @@ test "a key is forgotten along with its last write" {
   index.remove("x", 9)
   expect index.by_key.is_empty()
 }
+
+test "a key's later writes can be listed without the earlier ones" {
+  index = with_three_writes()
+  expect index.newest_after("x", 4)
+    == [Listed { time: 9, placeholder: 90 }, Listed { time: 6, placeholder: 60 }]
+  expect index.newest_after("x", -1).map(it => it.time) == [9, 6, 4]
+  expect index.newest_after("x", 9).is_empty() and index.newest_after("y", -1).is_empty()
+}
