@@ -9,12 +9,14 @@ part proofs/lemmas
 
 import ./answers { Number }
 import ./history { Target, Write, last_write_to, ordinary_map }
+import ./outcomes
 import ./room
 import ./writes { Writes }
 
 pub type Placeholder = answers.Placeholder
 pub type Possibility<V: Owned> = answers.Possibility<V>
 pub type Condition = answers.Condition
+pub type Outcome<K: Key + Copy + Owned, V: Owned> = outcomes.Outcome<K, V>
 
 pub type UncertainMap<K: Key + Copy + Owned, V: Owned> {
   // The caller's name for this branch. A copy starts with the same one.
@@ -292,6 +294,18 @@ pub fn UncertainMap.read<K: Key + Copy + Owned, V: Owned + Copy>(
   }
 
   @writes.read(key, @labels)
+}
+
+// Returns what a placeholder's key might hold, whichever key it is: an outcome for each write,
+// newest first, and then one with no value if the key might hold nothing. Each can really happen
+// under each of its keys, and whichever keys the placeholders are, exactly one holds.
+pub fn UncertainMap.read_through<K: Key + Copy + Owned, V: Owned + Copy>(
+  self,
+  placeholder: Placeholder,
+) -> List<Outcome<K, V>> {
+  require @owns(placeholder)
+
+  @writes.read_through(placeholder, @candidates[placeholder.number], @labels)
 }
 
 // The keys that might hold a value, in no particular order.

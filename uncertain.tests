@@ -171,7 +171,7 @@ test "a placeholder needn't be settled if its write no longer matters" {
   expect map.to_map() == Map<Text, Int>.of_pairs([("x", 2), ("y", 3)])
 }
 
-type Call = write | narrow | settle | rule_out | possible_keys | settled_key
+type Call = write | narrow | settle | rule_out | possible_keys | settled_key | read_through
 
 fn expect_panic(map: Variables, call: Call, stranger: Placeholder) {
   sim.allow_panics(1)
@@ -184,6 +184,7 @@ fn expect_panic(map: Variables, call: Call, stranger: Placeholder) {
       :rule_out => mine.rule_out(stranger, "x")
       :possible_keys => _ = mine.possible_keys(stranger)
       :settled_key => _ = mine.settled_key(stranger)
+      :read_through => _ = mine.read_through(stranger)
     }
   }) fails tasks.StopReport { reason: :panic, .. }
 }

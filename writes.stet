@@ -1,8 +1,9 @@
 // The writes that can still matter. This module doesn't know which keys a placeholder may be, only
 // where each write might still be seen.
 
-import ./answers { Number, Placeholder, Possibility }
+import ./answers { Condition, Number, Placeholder, Possibility }
 import ./index { Index }
+import ./outcomes { Outcome }
 import ./room
 
 // A write whose key isn't known yet. Its reach is the keys that might hold its value: those that
@@ -269,6 +270,68 @@ internal fn Writes.read<K: Key + Copy + Owned, V: Owned + Copy>(
   answers.possibilities(contenders, values)
 }
 
+// `keys` has the keys that the placeholder may be.
+internal fn Writes.read_through<K: Key + Copy + Owned, V: Owned + Copy>(
+  self,
+  placeholder: Placeholder,
+  keys: Set<K>,
+  labels: [Int],
+) -> List<Outcome<K, V>> {
+  var found = List<Outcome<K, V>>()
+  for (time, conditions) in take @conditions_by_time(placeholder.number, keys, labels).into_list() {
+    value = @value_at(conditions.key_at(0), time)
+    found.push(Outcome.new(value, time, placeholder, conditions))
+  }
+
+  found.sort_by_int(outcome => -outcome.time)
+  found
+}
+
+// For each write that a placeholder's key might hold, the keys that it may be under and the
+// condition for each. A write is known by its time, and -1 stands for none.
+fn Writes.conditions_by_time(
+  self,
+  placeholder: Number,
+  keys: Set<K>,
+  labels: [Int],
+) -> Map<Int, Map<K, Condition>> {
+  var by_time = Map<Int, Map<K, Condition>>()
+  for key in keys {
+    for possibility in @read_times(placeholder, key, labels) {
+      by_time.get_or_insert(possibility.value else -1, Map())[key] = possibility.condition
+    }
+  }
+
+  by_time
+}
+
+// Reads a key, supposing that a placeholder is that key. It gives each write's time in place of its
+// value, so that a value that's under many keys isn't copied for each.
+fn Writes.read_times(self, placeholder: Number, key: K, labels: [Int]) -> List<Possibility<Int>> {
+  sure = @sure_time(placeholder, key)
+  later = @index.newest_after(key, sure)
+  contenders = later.map(write => Placeholder.new(write.placeholder, labels[write.placeholder]))
+  var times: List<Int?> = later.map(write => some(write.time))
+  times.push(if sure < 0 { none } else { sure })
+  answers.possibilities(contenders, times)
+}
+
+// When a key was last certainly written to, if a placeholder is that key, or -1 if it never was.
+internal fn Writes.sure_time(self, placeholder: Number, key: K) -> Int {
+  max(@time_of(placeholder), @certain_time(key))
+}
+
+// When a placeholder's pending write was made, or -1 if it has none.
+internal fn Writes.time_of(self, placeholder: Number) -> Int {
+  @pending.get(placeholder)?.time else -1
+}
+
+// The value of the key's pending write that was made at this time, or else its certain value.
+fn Writes.value_at<K: Key + Copy + Owned, V: Owned + Copy>(self, key: K, time: Int) -> V? {
+  number = @index.at(key, time) else return @certain.get(key)
+  some(@pending[number].value)
+}
+
 internal fn Writes.keys(self) -> Set<K> {
   claim every key: K {
     result.has(key) == (@certain.has(key) or any _, write in @pending { write.reach.has(key) })
@@ -354,8 +417,4 @@ internal spec fn Writes.is_answer(self, key: K, answer: [Possibility<V>]) -> Boo
     and every p: Number {
       @write_at(p, key) is none or any contender in contenders { contender.number == p }
     }
-}
-
-internal spec fn Writes.time_of(self, placeholder: Number) -> Int {
-  @pending.get(placeholder)?.time else -1
 }

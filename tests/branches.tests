@@ -18,7 +18,7 @@ type Move =
   | set_label(Pick, Int)
   | use(Pick, Call, u8)
 
-type Call = write | narrow | settle | rule_out | possible_keys | settled_key
+type Call = write | narrow | settle | rule_out | possible_keys | settled_key | read_through
 
 data Made { placeholder: Placeholder, number: Int, label: Int }
 
@@ -86,6 +86,7 @@ fn Call.run(self, edit map: Numbers, placeholder: Placeholder) {
       :rule_out => map.rule_out(placeholder, 1)
       :possible_keys => _ = map.possible_keys(placeholder)
       :settled_key => _ = map.settled_key(placeholder)
+      :read_through => _ = map.read_through(placeholder)
     }
   } catch _ {}
 }

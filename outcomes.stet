@@ -1,0 +1,40 @@
+// What a read through a placeholder returns: the values that its key might hold, whichever key that
+// is, and the keys and conditions for each.
+
+import ./answers { Condition, Placeholder }
+
+// One thing that a placeholder's key might hold.
+pub type Outcome<K: Key + Copy + Owned, V: Owned> {
+  // It's none if nothing would have been written there.
+  pub readonly value: V?,
+
+  // When the value was written, or -1 if there's none.
+  internal readonly time: Int,
+
+  // The placeholder that was read through.
+  internal readonly through: Placeholder,
+  internal readonly conditions: Map<K, Condition>,
+}
+
+internal fn Outcome.new(
+  take value: V?,
+  time: Int,
+  through: Placeholder,
+  take conditions: Map<K, Condition>,
+) -> Outcome<K, V> {
+  Outcome { value, time, through, conditions }
+}
+
+// Those of the placeholder's keys under which this can happen, in no particular order.
+pub fn Outcome.keys(self) -> Set<K> { Set.of(@conditions.keys()) }
+
+// What the other placeholders have to be, supposing that the one that was read through is this key.
+// It's none if that isn't one of the outcome's keys.
+pub fn Outcome.condition(self, key: K) -> Condition? { @conditions.get(key) }
+
+// Whether the outcome holds, given a way to look up each placeholder's key.
+pub fn Outcome.holds(self, key_of: fn(Placeholder) -> K) -> Bool {
+  key = key_of(@through)
+  condition = @conditions.get(key) else return false
+  condition.holds(other => key_of(other) == key)
+}
