@@ -3,7 +3,7 @@
 // Where there are too many worlds, it searches back through the writes instead.
 
 import random
-import uncertain { NoKeyLeft, Placeholder, UncertainMap }
+import uncertain { NoKeyLeft, Outcome, Placeholder, UncertainMap }
 
 // Chooses one of a trial's keys, or one of the placeholders that have been made so far.
 type Pick = u16
@@ -22,6 +22,9 @@ table Scale | max_placeholders: Int {
   small     | 5
   large     | 2000
 }
+
+// Reading through each of a thousand placeholders after every step would take too long.
+const max_read_through = 6
 
 type Target<K: Key + Copy + Owned> = known(K) | through(Int)
 
@@ -102,6 +105,7 @@ fn Trial.picked(self, pick: Pick) -> Int? {
 
 fn Trial.run(edit self, step: Step) {
   before = @keys.map(key => @map.read(key).map(it => it.value))
+  before_through = @placeholders.map(p => @map.read_through(p))
   @apply(step)
   @compare()
 
@@ -111,7 +115,25 @@ fn Trial.run(edit self, step: Step) {
       after = @map.read(key)
       expect after.size <= before[at].size and after.all(it => before[at].has(it.value))
     }
+
+    for number, p in @placeholders {
+      expect is_pruned_from(before_through[number], @map.read_through(p))
+    }
   }
+}
+
+// Whether dropping some outcomes, and some keys of the others, can turn one answer into the other.
+fn is_pruned_from<K: Key + Copy + Owned, V: Equal + Copy + Owned>(
+  before: [Outcome<K, V>],
+  after: [Outcome<K, V>],
+) -> Bool {
+  var matched = 0
+  for earlier in before {
+    now = after.get(matched) else break
+    if now.value == earlier.value and earlier.keys().has_all(now.keys()) { matched += 1 }
+  }
+
+  matched == after.size
 }
 
 fn Trial.apply(edit self, step: Step) {
@@ -176,6 +198,7 @@ fn Trial.compare(self) {
 
   // A small trial does both, which shows that the search agrees with the worlds.
   @compare_with_search()
+  for p in @placeholders.first_items(max_read_through) { @compare_through_with_search(p) }
   if @scale is :small { @compare_in_every_world() }
 }
 
@@ -202,10 +225,47 @@ fn Trial.compare_with_search(self) {
   expect (@map.to_map() is not none) == is_decided
 }
 
+// Under each key, the outcomes are what a search finds if the placeholder is settled to that key.
+fn Trial.compare_through_with_search(self, placeholder: Placeholder) {
+  var supposed = copy @model, offered_under = Map<K, List<Int>>(), keys_of = Map<Int, Set<K>>()
+  for key in @model.allowed[placeholder.number] {
+    supposed.allowed[placeholder.number] = [key]
+    offered_under[key] = supposed.search_back(key)
+    for position in offered_under[key] { keys_of.get_or_insert(position, Set()).add(key) }
+  }
+
+  positions = keys_of.keys().sorted().reversed()
+  answer = @map.read_through(placeholder)
+  expect answer.map(it => it.value) == positions.map(position => @value_or_none(position))
+  expect answer.map(it => it.keys()) == positions.map(position => keys_of[position])
+  for key in @keys {
+    conditions = answer.filter_map(it => it.condition(key))
+    offered = offered_under.get(key) else {
+      expect conditions.is_empty()
+      continue
+    }
+
+    expect answer.all(it => it.keys().has(key) == (it.condition(key) is not none))
+    contenders = offered[..offered.size - 1].map(position => @written_through(position))
+    for i, condition in conditions {
+      expect condition.hit() == contenders.get(i) and condition.misses().size == i
+
+      // Comparing all of a crowded key's misses would be quadratic.
+      if i < 20 or i == contenders.size { expect condition.misses() == contenders[..i] }
+    }
+  }
+}
+
+fn Trial.written_through(self, position: Int) -> Placeholder {
+  :through(number) = @model.writes[position] else panic("it went through a placeholder")
+  @placeholders[number]
+}
+
 fn Trial.compare_in_every_world(self) {
   worlds = @model.worlds()
   outcomes = worlds.map(world => @model.outcome(world))
   for key in @keys { @compare_read(key, worlds, outcomes) }
+  for p in @placeholders { @compare_read_through(p, worlds, outcomes) }
   expect @map.keys() == Set.of(outcomes.flat_map(outcome => outcome.keys()))
 
   // The writes that are kept are just those that some world shows.
@@ -230,6 +290,33 @@ fn Trial.compare_read(self, key: K, worlds: [List<K>], outcomes: [Map<K, Int>]) 
       holds = possibility.condition.holds(p => world[p.number] == key)
       expect holds == (offered[i] == last_writes[at])
     }
+  }
+}
+
+fn Trial.compare_read_through(
+  self,
+  placeholder: Placeholder,
+  worlds: [List<K>],
+  contents: [Map<K, Int>],
+) {
+  answer = @map.read_through(placeholder)
+
+  // There's one for each write that can be the last at the placeholder's key, newest first.
+  last_writes =
+    List.filled_by(worlds.size, at => { contents[at].get(worlds[at][placeholder.number]) else -1 })
+
+  offered = Set.of(last_writes).keys().sorted().reversed()
+  expect answer.map(it => it.value) == offered.map(position => @value_or_none(position))
+
+  // Each holds in just the worlds where its write is that one, and its keys are those worlds'.
+  for i, outcome in answer {
+    var keys = Set<K>()
+    for at, world in worlds {
+      expect outcome.holds(p => world[p.number]) == (offered[i] == last_writes[at])
+      if offered[i] == last_writes[at] { keys.add(world[placeholder.number]) }
+    }
+
+    expect outcome.keys() == keys
   }
 }
 
