@@ -3,7 +3,7 @@
 
 import cores
 import tasks
-import uncertain { UncertainMap }
+import uncertain { Outcome, UncertainMap }
 
 type Numbers = UncertainMap<Int, Int>
 
@@ -64,6 +64,32 @@ fn many_labels(size: Size) {
   check(hits.size == size and hits.all(hit => hit.label == hit.number), "each keeps its label")
 }
 
+// Each write hides all the earlier ones from its own placeholder, but none from the last.
+fn load_after_each_store(size: Size) {
+  var map = UncertainMap<Text, Int>.new()
+  for n in 1..=size {
+    placeholder = map.placeholder(["x", "y"])
+    map.write(placeholder, n)
+    loaded = map.read_through(placeholder)
+    check(loaded.size == 1 and loaded[0].value == n, "a load gives what was just stored")
+    check(is_under_x_and_y(loaded[0], 0), "that needs nothing of the others")
+    check(["x", "y"].all(key => loaded[0].condition(key)?.hit() is none), "it has no hit")
+  }
+
+  answer = map.read_through(map.placeholder(["x", "y"]))
+  check(answer.size == size + 1, "every write contends")
+  for at, outcome in answer {
+    check(outcome.value == if at < size { some(size - at) } else { none }, "the newest is first")
+    check(is_under_x_and_y(outcome, at), "the newer writes have to miss")
+    check(outcome.holds(_ => "x") == (at == 0), "the newest write wins")
+  }
+}
+
+fn is_under_x_and_y(outcome: Outcome<Text, Int>, miss_count: Int) -> Bool {
+  outcome.keys().size == 2
+    and ["x", "y"].all(key => outcome.condition(key)?.misses().size == miss_count)
+}
+
 // Each shape takes a microsecond or so for each item. The limit is on CPU time, and leaves room for
 // a slower machine. tests/costs.tests is what notices a smaller slip.
 fn timed<E: Copy>(name: Str, size: Size, run: concurrent fn() fails E) {
@@ -88,4 +114,7 @@ fn main() {
   timed("one wide placeholder", size, () => one_wide_placeholder(size))
   timed("steady turnover", size, () => steady_turnover(size))
   timed("many labels", size, () => many_labels(size))
+
+  // By default this is 200,000 stores, and has five seconds.
+  timed("a load after each store", size / 5, () => load_after_each_store(size / 5))
 }

@@ -142,6 +142,79 @@ test "finding the condition that holds takes a step for each write" {
   })
 }
 
+test "reading through a placeholder doesn't pay for the writes that its own hides" {
+  expect_linear(size => {
+    (map, placeholders) = crowded(size)
+    cost_of(() => {
+      for _ in 0..size { expect map.read_through(placeholders[size - 2]).size == 2 }
+    })
+  })
+}
+
+test "reading through a placeholder doesn't pay for the rest of the map" {
+  expect_linear(size => {
+    var map = crowded(size).0
+    for n in 0..size { map.put(-1 - n, n) }
+    placeholders = List.filled_by(size, n => map.placeholder([2 * n + 1, -1 - n]))
+    cost_of(() => {
+      for p in placeholders { expect map.read_through(p).size == 3 }
+    })
+  })
+}
+
+// How an answer's conditions are spread over its outcomes and its keys.
+type Spread = many_writes | many_keys | a_write_for_each_key
+
+fn spread_out(spread: Spread, size: Size) -> (Numbers, Placeholder) {
+  var map = Numbers.new()
+  keys = List.filled_by(if spread is :many_writes { 2 } else { size }, n => n)
+  p = map.placeholder(keys)
+  match spread {
+    :many_writes => for n in 0..size { map.write(map.placeholder(keys), n) }
+    :many_keys => map.write(map.placeholder(keys), 1)
+    :a_write_for_each_key => for key in keys { map.put(key * 7919 % size, key) }
+  }
+
+  (map, p)
+}
+
+test "reading through a placeholder takes a step for each condition" {
+  spread = each(Spread.all)
+  expect_linear(size => {
+    (map, p) = spread_out(spread, size)
+    cost_of(() => { expect map.read_through(p).sum(it => it.keys().size) >= size })
+  })
+}
+
+test "finding the outcome that holds takes a step for each condition" {
+  expect_linear(size => {
+    (map, p) = spread_out(:many_writes, size)
+    answer = map.read_through(p)
+    cost_of(() => {
+      // The newer half of the writes missed the placeholder's key, and the older half hit it.
+      expect answer.count(it => it.holds(q => if q.number < size / 2 { 0 } else { 1 })) == 1
+    })
+  })
+}
+
+type Writer = same_placeholder | other_placeholder | known_key
+
+test "an outcome's value is copied once, however many keys it has" {
+  value_size = 1_000_000
+  value = "v".repeat(value_size)
+  var map = UncertainMap<Int, Text>.new()
+  keys = List.filled_by(20, n => n)
+  p = map.placeholder(keys)
+  match each(Writer.all) {
+    :same_placeholder => map.write(p, value)
+    :other_placeholder => map.write(map.placeholder(keys), value)
+    :known_key => map.put(0, value)
+  }
+
+  bytes = sim.bytes_allocated(() => { expect map.read_through(p)[0].value is not none })
+  expect value_size <= bytes < 2 * value_size
+}
+
 type WideCall =
   | placeholder
   | write
@@ -182,6 +255,7 @@ test "a call doesn't pay for the keys that a placeholder used to have" {
       for _ in 0..size {
         map.write(p, 2)
         map.narrow(p, [0, 1])
+        expect map.read_through(p).size == 1
       }
     })
   })
