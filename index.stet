@@ -84,10 +84,49 @@ internal fn Index.newest_first(self, key: K) -> List<Number> {
 
 // The key's writes that were made after `time`, newest first. It doesn't visit the others.
 internal fn Index.newest_after(self, key: K, time: Int) -> List<Listed> {
+  claim every write in result {
+    write.time > time and @at(key, write.time) == write.placeholder
+  }
+
+  claim every i, write in result {
+    every j in 0..i { result[j].time > write.time }
+  }
+
+  claim every t: Int {
+    t <= time or @at(key, t) is none or any write in result { write.time == t }
+  }
+
   timeline = @by_key.get(key) else return []
   var found = List<Listed>()
-  for entry in timeline.iter().greater_than(time) {
+  later = timeline.iter().greater_than(time)
+  spec entries = later.entries()
+  prove every i, entry in entries {
+    every j in 0..i { entries[j].key < entry.key }
+  } by {
+    later.is_ascending_when_valid()
+    unfold sorted.is_ascending(entries)
+  }
+
+  for entry in later {
+    invariant found.size <= entries.size and identical(_rest.entries(), entries[found.size..])
+    invariant every i, write in found {
+      write.time == entries[i].key and write.placeholder == entries[i].value
+    }
+
     found.push(Listed { time: entry.key, placeholder: entry.value })
+  }
+
+  prove found.size == entries.size
+  prove every t: Int {
+    t <= time or @at(key, t) is none or any entry in entries { entry.key == t }
+  }
+
+  prove every t: Int {
+    t <= time or @at(key, t) is none or any write in found { write.time == t }
+  }
+
+  prove every i, write in found {
+    every j in 0..i { found[j].time < write.time }
   }
 
   found.reverse()

@@ -26,7 +26,11 @@ internal fn Outcome.new(
 }
 
 // Those of the placeholder's keys under which this can happen, in no particular order.
-pub fn Outcome.keys(self) -> Set<K> { Set.of(@conditions.keys()) }
+pub fn Outcome.keys(self) -> Set<K> {
+  claim every key: K { result.has(key) == (@condition(key) is not none) }
+
+  Set.of(@conditions.keys())
+}
 
 // What the other placeholders have to be, supposing that the one that was read through is this key.
 // It's none if that isn't one of the outcome's keys.
@@ -34,6 +38,13 @@ pub fn Outcome.condition(self, key: K) -> Condition? { @conditions.get(key) }
 
 // Whether the outcome holds, given a way to look up each placeholder's key.
 pub fn Outcome.holds(self, key_of: fn(Placeholder) -> K) -> Bool {
+  spec own_key = key_of(@through)
+
+  claim result
+    == (@condition(own_key) is some(needed)
+      and (if needed.hit() is some(hit) { key_of(hit) == own_key } else { true })
+      and every miss in needed.misses() { key_of(miss) != own_key })
+
   key = key_of(@through)
   condition = @conditions.get(key) else return false
   condition.holds(other => key_of(other) == key)

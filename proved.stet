@@ -71,6 +71,13 @@ fn make_every_call<K: Key + Copy + Owned, V: Equal + Copy + Owned>(keys: [K], ke
   map.put(key, value)
   map.write(placeholder, value)
   _ = narrowing_adds_nothing(edit map, placeholder, :narrow(keys), key)
+  for outcome in map.read_through(placeholder) {
+    _ = outcome.keys()
+
+    // The list may be anything, so this stands for any lookup by a placeholder's number.
+    _ = outcome.holds(p => keys.get(p.number) else key)
+  }
+
   _ = map.possible_keys(placeholder)
   _ = map.settled_key(placeholder)
   _ = map.keys()

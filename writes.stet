@@ -277,13 +277,38 @@ internal fn Writes.read_through<K: Key + Copy + Owned, V: Owned + Copy>(
   keys: Set<K>,
   labels: [Int],
 ) -> List<Outcome<K, V>> {
+  proved require every p, _ in @pending { p < labels.size }
+
+  claim @is_answer_through(placeholder, keys, labels, result)
+
   var found = List<Outcome<K, V>>()
-  for (time, conditions) in take @conditions_by_time(placeholder.number, keys, labels).into_list() {
+  by_time = @conditions_by_time(placeholder.number, keys, labels)
+  spec all = by_time
+  for at, (time, conditions) in take by_time.into_list() {
+    invariant found.size == at
+    invariant every i, outcome in found {
+      outcome.time == all.key_at(i)
+        and outcome.time >= -1
+        and @is_outcome(placeholder, keys, labels, outcome)
+    }
+
+    prove identical(all.get(time), some(conditions))
+    prove every key: K { identical(listed(all, time, key), conditions.get(key)) }
     value = @value_at(conditions.key_at(0), time)
     found.push(Outcome.new(value, time, placeholder, conditions))
   }
 
+  prove every time, _ in all {
+    any outcome in found { outcome.time == time }
+  }
+
+  prove found.all_distinct(outcome => outcome.time)
   found.sort_by_int(outcome => -outcome.time)
+  prove every time, _ in all {
+    any outcome in found { outcome.time == time }
+  }
+
+  prove found.all_distinct(outcome => outcome.time)
   found
 }
 
@@ -295,9 +320,38 @@ fn Writes.conditions_by_time(
   keys: Set<K>,
   labels: [Int],
 ) -> Map<Int, Map<K, Condition>> {
+  proved require every p, _ in @pending { p < labels.size }
+
+  claim every time, conditions in result { time >= -1 and not conditions.is_empty() }
+  claim every key: K { @lists_key(placeholder, key, labels, keys.has(key), result) }
+
   var by_time = Map<Int, Map<K, Condition>>()
   for key in keys {
-    for possibility in @read_times(placeholder, key, labels) {
+    invariant every time, conditions in by_time { time >= -1 and not conditions.is_empty() }
+    invariant every k: K {
+      @lists_key(placeholder, k, labels, keys.has(k) and not _rest.has(k), by_time)
+    }
+
+    possibilities = @read_times(placeholder, key, labels)
+    spec before = by_time
+    for at, possibility in possibilities {
+      invariant every time, conditions in by_time { time >= -1 and not conditions.is_empty() }
+      invariant every k: K {
+        every t: Int {
+          k == key or identical(listed(by_time, t, k), listed(before, t, k))
+        }
+      }
+
+      invariant every t: Int {
+        if listed(by_time, t, key) is some(condition) {
+          @is_condition(placeholder, key, t, labels, condition)
+        }
+      }
+
+      invariant every j in 0..at {
+        listed(by_time, possibilities[j].value else -1, key) is not none
+      }
+
       by_time.get_or_insert(possibility.value else -1, Map())[key] = possibility.condition
     }
   }
@@ -308,12 +362,39 @@ fn Writes.conditions_by_time(
 // Reads a key, supposing that a placeholder is that key. It gives each write's time in place of its
 // value, so that a value that's under many keys isn't copied for each.
 fn Writes.read_times(self, placeholder: Number, key: K, labels: [Int]) -> List<Possibility<Int>> {
+  proved require every p, _ in @pending { p < labels.size }
+
+  claim every possibility in result {
+    (possibility.value else -1) >= -1
+      and @is_condition(placeholder, key, possibility.value else -1, labels, possibility.condition)
+  }
+
+  claim every time: Int {
+    if @might_hold(placeholder, key, time) {
+      any possibility in result { (possibility.value else -1) == time }
+    }
+  }
+
   sure = @sure_time(placeholder, key)
   later = @index.newest_after(key, sure)
   contenders = later.map(write => Placeholder.new(write.placeholder, labels[write.placeholder]))
   var times: List<Int?> = later.map(write => some(write.time))
   times.push(if sure < 0 { none } else { sure })
-  answers.possibilities(contenders, times)
+  found = answers.possibilities(contenders, times)
+  prove every i, possibility in found {
+    every p: Number {
+      not @is_after(p, key, possibility.value else -1)
+        or any miss in possibility.condition.misses() { miss.number == p }
+    }
+  } by {
+    if @is_after(p, key, possibility.value else -1) {
+      j = later.find_where(write => write.time == @time_of(p)) else -1
+      prove 0 <= j < i
+      prove possibility.condition.misses()[j].number == p
+    }
+  }
+
+  found
 }
 
 // When a key was last certainly written to, if a placeholder is that key, or -1 if it never was.
@@ -416,5 +497,113 @@ internal spec fn Writes.is_answer(self, key: K, answer: [Possibility<V>]) -> Boo
     })
     and every p: Number {
       @write_at(p, key) is none or any contender in contenders { contender.number == p }
+    }
+}
+
+// Whether a key might hold the write that was made at this time, if a placeholder is that key.
+internal spec fn Writes.might_hold(self, placeholder: Number, key: K, time: Int) -> Bool {
+  sure = @sure_time(placeholder, key)
+  time == sure or (time > sure and @index.at(key, time) is not none)
+}
+
+// Whether a condition says that the write hit the key, unless that's sure, and that the later ones
+// missed it.
+internal spec fn Writes.is_condition(
+  self,
+  placeholder: Number,
+  key: K,
+  time: Int,
+  labels: [Int],
+  condition: Condition,
+) -> Bool {
+  opaque
+  sure = @sure_time(placeholder, key)
+  (if condition.hit() is some(hit) {
+    time > sure and @index.at(key, time) == hit.number and labels.get(hit.number) == hit.label
+  } else {
+    time == sure
+  })
+    and (every miss in condition.misses() {
+      @is_after(miss.number, key, time) and labels.get(miss.number) == miss.label
+    })
+    and every p: Number {
+      not @is_after(p, key, time) or any miss in condition.misses() { miss.number == p }
+    }
+}
+
+internal spec fn Writes.is_after(self, placeholder: Number, key: K, time: Int) -> Bool {
+  @write_at(placeholder, key) is some(write) and write.time > time
+}
+
+spec fn listed<K: Key + Copy + Owned>(
+  by_time: Map<Int, Map<K, Condition>>,
+  time: Int,
+  key: K,
+) -> Condition? {
+  conditions = by_time.get(time) else return none
+  conditions.get(key)
+}
+
+// Whether a key is listed under each write that it might hold, or else under none.
+spec fn Writes.lists_key(
+  self,
+  placeholder: Number,
+  key: K,
+  labels: [Int],
+  is_listed: Bool,
+  by_time: Map<Int, Map<K, Condition>>,
+) -> Bool {
+  every time: Int {
+    if listed(by_time, time, key) is some(condition) {
+      is_listed and @is_condition(placeholder, key, time, labels, condition)
+    } else {
+      not (is_listed and @might_hold(placeholder, key, time))
+    }
+  }
+}
+
+// Whether an outcome has its write's value, and just the keys that might hold that write.
+internal spec fn Writes.is_outcome(
+  self,
+  placeholder: Placeholder,
+  keys: Set<K>,
+  labels: [Int],
+  outcome: Outcome<K, V>,
+) -> Bool {
+  outcome.through == placeholder
+    and not outcome.conditions.is_empty()
+    and identical(outcome.value, @held_at(outcome.conditions.key_at(0), outcome.time))
+    and every key: K {
+      if outcome.condition(key) is some(condition) {
+        keys.has(key) and @is_condition(placeholder.number, key, outcome.time, labels, condition)
+      } else {
+        not (keys.has(key) and @might_hold(placeholder.number, key, outcome.time))
+      }
+    }
+}
+
+internal spec fn Writes.held_at(self, key: K, time: Int) -> V? {
+  number = @index.at(key, time) else return @certain.get(key)
+  @write_at(number, key)?.value
+}
+
+// Whether there's one outcome for each write that one of the keys might hold, newest first.
+internal spec fn Writes.is_answer_through(
+  self,
+  placeholder: Placeholder,
+  keys: Set<K>,
+  labels: [Int],
+  answer: [Outcome<K, V>],
+) -> Bool {
+  (every outcome in answer { @is_outcome(placeholder, keys, labels, outcome) })
+    and (every i, outcome in answer {
+      every j in 0..i { answer[j].time > outcome.time }
+    })
+    and every key in keys {
+      every time: Int {
+        if @might_hold(placeholder.number, key, time) {
+          any outcome in answer { outcome.time == time }
+        }
+      }
     }
 }
