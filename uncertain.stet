@@ -5,7 +5,7 @@ pub module
 
 must only panic explicitly
 
-part proofs/lemmas
+part proofs/lemmas, proofs/outcome_lemmas
 
 import ./answers { Number }
 import ./history { Target, Write, last_write_to, ordinary_map }
@@ -305,6 +305,47 @@ pub fn UncertainMap.read_through<K: Key + Copy + Owned, V: Owned + Copy>(
 ) -> List<Outcome<K, V>> {
   require @owns(placeholder)
 
+  claim every world: List<K> {
+    if @allows(world) {
+      one_holds(result, world, ordinary_map(@history, world).get(world[placeholder.number]))
+    }
+  } by {
+    if @allows(world) { one_outcome_is_true(self, placeholder, result, world) }
+  }
+
+  // Each has a key, and can happen under each of its keys.
+  claim every outcome in result {
+    outcome.through == placeholder and not outcome.conditions.is_empty()
+  }
+
+  claim every outcome in result {
+    every key, _ in outcome.conditions { @can_happen(outcome, key) }
+  } by {
+    outcome_can_happen(self, placeholder, outcome, key)
+  }
+
+  // Each stands for one write, or for none: it holds just where that's the last write to the
+  // placeholder's key, and has that write's value. The newest comes first, and none comes twice.
+  claim every outcome in result { @stands_for_its_write(outcome) } by {
+    outcome_stands_for_its_write(self, placeholder, outcome)
+  }
+
+  claim every i, outcome in result {
+    every j in 0..i { result[j].time > outcome.time }
+  }
+
+  // A condition asks only about the map's other placeholders that may be its key, and may be
+  // another.
+  claim every outcome in result {
+    every key, condition in outcome.conditions {
+      (if condition.hit() is some(hit) { @is_rival(hit, placeholder, key) })
+        and every miss in condition.misses() { @is_rival(miss, placeholder, key) }
+    }
+  } by {
+    condition_names_rivals(self, placeholder, outcome, key)
+  }
+
+  prove every p, write in @writes.pending { @writes.write_at(p, write.reach.key_at(0)) is not none }
   @writes.read_through(placeholder, @candidates[placeholder.number], @labels)
 }
 
@@ -424,6 +465,50 @@ spec fn picks_out<K: Key + Copy + Owned, V: Owned>(
     identical(possibility.value, truth)
       and every j, other in answer { holds_in(other.condition, key, world) == (j == i) }
   }
+}
+
+spec fn outcome_holds_in<K: Key + Copy + Owned, V: Owned>(
+  outcome: Outcome<K, V>,
+  world: [K],
+) -> Bool {
+  world.get(outcome.through.number) is some(key)
+    and outcome.condition(key) is some(condition)
+    and holds_in(condition, key, world)
+}
+
+// Whether exactly one outcome holds in a world, and it's the one for the true value.
+spec fn one_holds<K: Key + Copy + Owned, V: Owned>(
+  answer: [Outcome<K, V>],
+  world: [K],
+  truth: V?,
+) -> Bool {
+  any i, outcome in answer {
+    identical(outcome.value, truth)
+      and every j, other in answer { outcome_holds_in(other, world) == (j == i) }
+  }
+}
+
+// Whether there's a world in which an outcome holds, and its placeholder is this key.
+spec fn UncertainMap.can_happen(self, outcome: Outcome<K, V>, key: K) -> Bool {
+  any world: List<K> {
+    @allows(world) and world.get(outcome.through.number) == key and outcome_holds_in(outcome, world)
+  }
+}
+
+spec fn UncertainMap.stands_for_its_write(self, outcome: Outcome<K, V>) -> Bool {
+  identical(outcome.value, @history.get(outcome.time)?.value) and every world: List<K> {
+    if @allows(world) and world.get(outcome.through.number) is some(key) {
+      outcome_holds_in(outcome, world) == (last_write_to(key, @history, world) == outcome.time)
+    }
+  }
+}
+
+// Whether `other` is another of the map's placeholders, which may or may not be this key.
+spec fn UncertainMap.is_rival(self, other: Placeholder, placeholder: Placeholder, key: K) -> Bool {
+  other.number != placeholder.number
+    and @owns(other)
+    and @may_be(:through(other.number), key)
+    and @is_unsettled(:through(other.number))
 }
 
 spec fn UncertainMap.may_be(self, target: Target<K>, key: K) -> Bool {

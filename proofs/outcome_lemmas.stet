@@ -1,0 +1,204 @@
+// Why the claims of `read_through` about worlds follow from what it finds among the kept writes.
+
+part of uncertain
+
+// In any world, the last write to a placeholder's key is one that the read looks at.
+proof fn last_write_is_offered<K: Key + Copy + Owned, V: Owned>(
+  map: UncertainMap<K, V>,
+  p: Number,
+  key: K,
+  world: [K],
+) {
+  require map.allows(world), world.get(p) == key
+
+  claim map.writes.might_hold(p, key, last_write_to(key, map.history, world))
+
+  last_write_is_kept(map, key, world)
+  if map.writes.pending.get(p) is some(own) {
+    prove map.writes.write_at(p, own.reach.key_at(0)) is not none
+    prove map.history[own.time].target.key_in(world) == key
+  }
+}
+
+// Where the placeholder is the key, a condition holds just if its write is the key's last.
+proof fn condition_means_last_write<K: Key + Copy + Owned, V: Owned>(
+  map: UncertainMap<K, V>,
+  p: Number,
+  key: K,
+  time: Int,
+  condition: Condition,
+  world: [K],
+) {
+  require map.allows(world), world.get(p) == key
+  require map.writes.is_condition(p, key, time, map.labels, condition)
+
+  claim holds_in(condition, key, world) == (last_write_to(key, map.history, world) == time)
+
+  last_write_is_kept(map, key, world)
+  last_write_is_offered(map, p, key, world)
+  prove (last_write_to(key, map.history, world) <= time)
+    == every miss in condition.misses() { world.get(miss.number) != key }
+}
+
+proof fn outcome_means_last_write<K: Key + Copy + Owned, V: Owned>(
+  map: UncertainMap<K, V>,
+  placeholder: Placeholder,
+  outcome: Outcome<K, V>,
+  world: [K],
+) {
+  require map.owns(placeholder), map.allows(world)
+  require map.writes.is_outcome(
+    placeholder,
+    map.candidates[placeholder.number],
+    map.labels,
+    outcome,
+  )
+
+  spec key = world[placeholder.number]
+
+  claim outcome_holds_in(outcome, world) == (last_write_to(key, map.history, world) == outcome.time)
+
+  last_write_is_offered(map, placeholder.number, key, world)
+  if outcome.condition(key) is some(condition) {
+    condition_means_last_write(map, placeholder.number, key, outcome.time, condition, world)
+  }
+}
+
+proof fn held_value_was_written<K: Key + Copy + Owned, V: Owned>(
+  map: UncertainMap<K, V>,
+  p: Number,
+  key: K,
+  time: Int,
+) {
+  require map.may_be(:through(p), key), map.writes.might_hold(p, key, time)
+
+  claim identical(map.writes.held_at(key, time), map.history.get(time)?.value)
+
+  own_write_reaches(map, p, key)
+}
+
+// A placeholder's pending write reaches each of its keys that hasn't been overwritten since.
+proof fn own_write_reaches<K: Key + Copy + Owned, V: Owned>(
+  map: UncertainMap<K, V>,
+  p: Number,
+  key: K,
+) {
+  require map.may_be(:through(p), key)
+
+  claim if map.writes.time_of(p) > map.writes.certain_time(key) {
+    map.writes.write_at(p, key) is not none
+  }
+
+  if map.writes.pending.get(p) is some(own) {
+    prove map.writes.write_at(p, own.reach.key_at(0)) is not none
+    prove map.may_be(map.history[own.time].target, key)
+  }
+}
+
+proof fn outcome_stands_for_its_write<K: Key + Copy + Owned, V: Owned>(
+  map: UncertainMap<K, V>,
+  placeholder: Placeholder,
+  outcome: Outcome<K, V>,
+) {
+  require map.owns(placeholder)
+  require map.writes.is_outcome(
+    placeholder,
+    map.candidates[placeholder.number],
+    map.labels,
+    outcome,
+  )
+
+  claim map.stands_for_its_write(outcome)
+
+  first = outcome.conditions.key_at(0)
+  prove outcome.condition(first) is not none
+  held_value_was_written(map, placeholder.number, first, outcome.time)
+  prove every world: List<K> {
+    if map.allows(world) and world.get(outcome.through.number) is some(key) {
+      outcome_holds_in(outcome, world) == (last_write_to(key, map.history, world) == outcome.time)
+    }
+  } by {
+    outcome_means_last_write(map, placeholder, outcome, world)
+  }
+}
+
+proof fn one_outcome_is_true<K: Key + Copy + Owned, V: Owned>(
+  map: UncertainMap<K, V>,
+  placeholder: Placeholder,
+  answer: [Outcome<K, V>],
+  world: [K],
+) {
+  require map.owns(placeholder), map.allows(world)
+  require map.writes.is_answer_through(
+    placeholder,
+    map.candidates[placeholder.number],
+    map.labels,
+    answer,
+  )
+
+  spec key = world[placeholder.number]
+
+  claim one_holds(answer, world, ordinary_map(map.history, world).get(key))
+
+  last = last_write_to(key, map.history, world)
+  last_write_is_offered(map, placeholder.number, key, world)
+  prove any outcome in answer { outcome.time == last }
+  i = answer.find_where(outcome => outcome.time == last) else -1
+  prove every j, outcome in answer { outcome_holds_in(outcome, world) == (j == i) } by {
+    outcome_means_last_write(map, placeholder, outcome, world)
+  }
+
+  outcome_stands_for_its_write(map, placeholder, answer[i])
+  prove identical(answer[i].value, ordinary_map(map.history, world).get(key))
+}
+
+proof fn condition_names_rivals<K: Key + Copy + Owned, V: Owned>(
+  map: UncertainMap<K, V>,
+  placeholder: Placeholder,
+  outcome: Outcome<K, V>,
+  key: K,
+) {
+  require map.owns(placeholder), outcome.conditions.has(key)
+  require map.writes.is_outcome(
+    placeholder,
+    map.candidates[placeholder.number],
+    map.labels,
+    outcome,
+  )
+
+  spec condition = outcome.conditions[key]
+
+  claim if condition.hit() is some(hit) { map.is_rival(hit, placeholder, key) }
+  claim every miss in condition.misses() { map.is_rival(miss, placeholder, key) }
+
+  prove map.writes.is_condition(placeholder.number, key, outcome.time, map.labels, condition)
+  if condition.hit() is some(hit) { prove map.writes.write_at(hit.number, key) is not none }
+}
+
+// It happens where the placeholder and the condition's hit are the key, and no others are.
+proof fn outcome_can_happen<K: Key + Copy + Owned, V: Owned>(
+  map: UncertainMap<K, V>,
+  placeholder: Placeholder,
+  outcome: Outcome<K, V>,
+  key: K,
+) {
+  require map.owns(placeholder), outcome.conditions.has(key)
+  require map.writes.is_outcome(
+    placeholder,
+    map.candidates[placeholder.number],
+    map.labels,
+    outcome,
+  )
+
+  claim map.can_happen(outcome, key)
+
+  condition = outcome.conditions[key]
+  prove map.writes.is_condition(placeholder.number, key, outcome.time, map.labels, condition)
+  condition_names_rivals(map, placeholder, outcome, key)
+  world = world_where(map, key, condition.hit()?.number).with_item_at(placeholder.number, key)
+  prove map.allows(world)
+  prove holds_in(condition, key, world)
+  prove map.allows(world)
+    and world.get(outcome.through.number) == key
+    and outcome_holds_in(outcome, world)
+}
