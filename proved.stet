@@ -5,6 +5,20 @@ import ./uncertain { Placeholder, UncertainMap }
 
 type Narrowing<K: Key + Copy + Owned> = narrow(List<K>) | settle(K) | rule_out(K)
 
+fn Narrowing.apply<K: Key + Copy + Owned, V: Owned>(
+  self,
+  edit map: UncertainMap<K, V>,
+  placeholder: Placeholder,
+) {
+  {
+    match self {
+      :narrow(keys) => map.narrow(placeholder, keys)
+      :settle(only) => map.settle(placeholder, only)
+      :rule_out(other) => map.rule_out(placeholder, other)
+    }
+  } catch _ {}
+}
+
 // Narrowing never adds a possibility, at any key, whether or not it's refused.
 fn narrowing_adds_nothing<K: Key + Copy + Owned, V: Equal + Copy + Owned>(
   edit map: UncertainMap<K, V>,
@@ -15,16 +29,33 @@ fn narrowing_adds_nothing<K: Key + Copy + Owned, V: Equal + Copy + Owned>(
   claim result
 
   before = map.read(key)
-  {
-    match narrowing {
-      :narrow(keys) => map.narrow(placeholder, keys)
-      :settle(only) => map.settle(placeholder, only)
-      :rule_out(other) => map.rule_out(placeholder, other)
-    }
-  } catch _ {}
-
+  narrowing.apply(edit map, placeholder)
   after = map.read(key)
   after.all(now => before.any(earlier => earlier.value == now.value))
+}
+
+// Nor does it add an outcome, or a key to one, whichever placeholder is read through.
+fn narrowing_adds_no_outcome<K: Key + Copy + Owned, V: Equal + Copy + Owned>(
+  edit map: UncertainMap<K, V>,
+  placeholder: Placeholder,
+  narrowing: Narrowing<K>,
+  through: Placeholder,
+) -> Bool {
+  claim result
+
+  spec wider = map
+  before = map.read_through(through)
+  narrowing.apply(edit map, placeholder)
+  after = map.read_through(through)
+  prove every now in after {
+    any earlier in before { uncertain.is_part_of(now, earlier) }
+  } by {
+    uncertain.outcome_was_offered_before(wider, map, through, before, now)
+  }
+
+  after.all(now => before.any(earlier => {
+    earlier.time == now.time and earlier.value == now.value and earlier.keys().has_all(now.keys())
+  }))
 }
 
 // Any two maps make equal placeholders exactly when the numbers and the labels are the same. A map
@@ -58,6 +89,10 @@ fn label_changes_no_answer<K: Key + Copy + Owned, V: Copy + Owned>(
       and map.settled_key(placeholder) == (old map).settled_key(placeholder)
   }
 
+  claim if map.owns(placeholder) {
+    identical(map.read_through(placeholder), (old map).read_through(placeholder))
+  }
+
   map.set_label(label)
 }
 
@@ -71,6 +106,7 @@ fn make_every_call<K: Key + Copy + Owned, V: Equal + Copy + Owned>(keys: [K], ke
   map.put(key, value)
   map.write(placeholder, value)
   _ = narrowing_adds_nothing(edit map, placeholder, :narrow(keys), key)
+  _ = narrowing_adds_no_outcome(edit map, placeholder, :narrow(keys), placeholder)
   for outcome in map.read_through(placeholder) {
     _ = outcome.keys()
 

@@ -202,3 +202,71 @@ proof fn outcome_can_happen<K: Key + Copy + Owned, V: Owned>(
     and world.get(outcome.through.number) == key
     and outcome_holds_in(outcome, world)
 }
+
+// Whether two outcomes are for the same write, and the earlier has all of the other's keys.
+internal spec fn is_part_of<K: Key + Copy + Owned, V: Owned>(
+  now: Outcome<K, V>,
+  earlier: Outcome<K, V>,
+) -> Bool {
+  earlier.time == now.time
+    and identical(earlier.value, now.value)
+    and every key, _ in now.conditions { earlier.conditions.has(key) }
+}
+
+// A narrowed map's outcome can happen in some world. The wider map allowed that world too, so one
+// of its outcomes held there, and stood for the same write.
+internal proof fn outcome_was_offered_before<K: Key + Copy + Owned, V: Owned>(
+  wider: UncertainMap<K, V>,
+  map: UncertainMap<K, V>,
+  placeholder: Placeholder,
+  before: [Outcome<K, V>],
+  now: Outcome<K, V>,
+) {
+  require identical(map.history, wider.history), map.candidates.size == wider.candidates.size
+  require every number, keys in map.candidates {
+    every key in keys { wider.candidates[number].has(key) }
+  }
+
+  require wider.owns(placeholder)
+  require every world: List<K> {
+    if wider.allows(world) {
+      one_holds(before, world, ordinary_map(wider.history, world).get(world[placeholder.number]))
+    }
+  }
+
+  require every earlier in before {
+    earlier.through == placeholder and wider.stands_for_its_write(earlier)
+  }
+
+  require every i, earlier in before {
+    every j in 0..i { before[j].time > earlier.time }
+  }
+
+  require now.through == placeholder, not now.conditions.is_empty(), map.stands_for_its_write(now)
+  require every key, _ in now.conditions { map.can_happen(now, key) }
+
+  claim any earlier in before { is_part_of(now, earlier) }
+
+  prove every key, _ in now.conditions {
+    any earlier in before { earlier.time == now.time and earlier.conditions.has(key) }
+  } by {
+    prove every world: List<K> {
+      if map.allows(world)
+          and world.get(now.through.number) == key
+          and outcome_holds_in(now, world) {
+        any earlier in before { earlier.time == now.time and earlier.conditions.has(key) }
+      }
+    } by {
+      prove wider.allows(world)
+      prove any earlier in before { outcome_holds_in(earlier, world) }
+      i = before.find_where(earlier => outcome_holds_in(earlier, world)) else -1
+      prove before[i].time == now.time and before[i].conditions.has(key)
+    }
+  }
+
+  prove now.conditions.has(now.conditions.key_at(0))
+  prove any earlier in before { earlier.time == now.time }
+
+  at = before.find_where(earlier => earlier.time == now.time) else -1
+  prove is_part_of(now, before[at])
+}
