@@ -36,8 +36,6 @@ proof fn condition_means_last_write<K: Key + Copy + Owned, V: Owned>(
 
   last_write_is_kept(map, key, world)
   last_write_is_offered(map, p, key, world)
-  prove (last_write_to(key, map.history, world) <= time)
-    == every miss in condition.misses() { world.get(miss.number) != key }
 }
 
 proof fn outcome_means_last_write<K: Key + Copy + Owned, V: Owned>(
@@ -88,11 +86,6 @@ proof fn own_write_reaches<K: Key + Copy + Owned, V: Owned>(
   claim if map.writes.time_of(p) > map.writes.certain_time(key) {
     map.writes.write_at(p, key) is not none
   }
-
-  if map.writes.pending.get(p) is some(own) {
-    prove map.writes.write_at(p, own.reach.key_at(0)) is not none
-    prove map.may_be(map.history[own.time].target, key)
-  }
 }
 
 proof fn outcome_stands_for_its_write<K: Key + Copy + Owned, V: Owned>(
@@ -111,7 +104,6 @@ proof fn outcome_stands_for_its_write<K: Key + Copy + Owned, V: Owned>(
   claim map.stands_for_its_write(outcome)
 
   first = outcome.conditions.key_at(0)
-  prove outcome.condition(first) is not none
   held_value_was_written(map, placeholder.number, first, outcome.time)
   prove every world: List<K> {
     if map.allows(world) and world.get(outcome.through.number) is some(key) {
@@ -142,14 +134,12 @@ proof fn one_outcome_is_true<K: Key + Copy + Owned, V: Owned>(
 
   last = last_write_to(key, map.history, world)
   last_write_is_offered(map, placeholder.number, key, world)
-  prove any outcome in answer { outcome.time == last }
   i = answer.find_where(outcome => outcome.time == last) else -1
   prove every j, outcome in answer { outcome_holds_in(outcome, world) == (j == i) } by {
     outcome_means_last_write(map, placeholder, outcome, world)
   }
 
   outcome_stands_for_its_write(map, placeholder, answer[i])
-  prove identical(answer[i].value, ordinary_map(map.history, world).get(key))
 }
 
 proof fn condition_names_rivals<K: Key + Copy + Owned, V: Owned>(
@@ -172,7 +162,6 @@ proof fn condition_names_rivals<K: Key + Copy + Owned, V: Owned>(
   claim every miss in condition.misses() { map.is_rival(miss, placeholder, key) }
 
   prove map.writes.is_condition(placeholder.number, key, outcome.time, map.labels, condition)
-  if condition.hit() is some(hit) { prove map.writes.write_at(hit.number, key) is not none }
 }
 
 // It happens where the placeholder and the condition's hit are the key, and no others are.
@@ -194,13 +183,8 @@ proof fn outcome_can_happen<K: Key + Copy + Owned, V: Owned>(
 
   condition = outcome.conditions[key]
   prove map.writes.is_condition(placeholder.number, key, outcome.time, map.labels, condition)
-  condition_names_rivals(map, placeholder, outcome, key)
   world = world_where(map, key, condition.hit()?.number).with_item_at(placeholder.number, key)
-  prove map.allows(world)
   prove holds_in(condition, key, world)
-  prove map.allows(world)
-    and world.get(outcome.through.number) == key
-    and outcome_holds_in(outcome, world)
 }
 
 // Whether two outcomes are for the same write, and the earlier has all of the other's keys.
@@ -256,17 +240,6 @@ internal proof fn outcome_was_offered_before<K: Key + Copy + Owned, V: Owned>(
           and outcome_holds_in(now, world) {
         any earlier in before { earlier.time == now.time and earlier.conditions.has(key) }
       }
-    } by {
-      prove wider.allows(world)
-      prove any earlier in before { outcome_holds_in(earlier, world) }
-      i = before.find_where(earlier => outcome_holds_in(earlier, world)) else -1
-      prove before[i].time == now.time and before[i].conditions.has(key)
     }
   }
-
-  prove now.conditions.has(now.conditions.key_at(0))
-  prove any earlier in before { earlier.time == now.time }
-
-  at = before.find_where(earlier => earlier.time == now.time) else -1
-  prove is_part_of(now, before[at])
 }
