@@ -31,6 +31,7 @@ demo/main.stet is a longer example. Build it with `stet build demo/main.stet -o 
 | `put(key, value)` | Writes to a known key. |
 | `write(placeholder, value)` | Writes to whichever key the placeholder turns out to be. |
 | `read(key)` | Lists what the key might hold, newest write first. |
+| `read_through(placeholder)` | Lists what the placeholder's key might hold, whichever key it is, newest write first. |
 | `narrow(placeholder, keys)` | Keeps only those of the placeholder's keys that are in the list. |
 | `rule_out(placeholder, key)` | Says that it isn't this key. |
 | `settle(placeholder, key)` | Says that it is this key. |
@@ -44,6 +45,48 @@ demo/main.stet is a longer example. Build it with `stet build demo/main.stet -o 
 A call that would leave a placeholder with no key fails with `NoKeyLeft`. Every call that takes a placeholder, but `owns`, panics if the map doesn't own it.
 
 Each possibility from `read` has a `value`, which is none if nothing would have been written to the key, and a `condition`. A condition's `hit()` is the placeholder that has to be the key, if there is one, and its `misses()` are those that have to be some other key. `holds(is_the_key)` evaluates it. A placeholder's `number` counts from 0, so a list can hold your own names for them.
+
+## Reading through a placeholder
+For a load such as `z = *p`, use `read_through`. Reading each of the placeholder's keys and joining the answers would offer values that can't happen, such as the 1 and the 5 below.
+
+```stet
+import local/uncertain { UncertainMap }
+
+fn main() {
+  var variables = UncertainMap<Text, Int>.new()
+  variables.put("x", 1)
+  variables.put("y", 5)
+  p = variables.placeholder(["x", "y"])
+  variables.write(p, 2)
+  q = variables.placeholder(["y", "z"])
+  variables.write(q, 3)
+
+  // Prints "3 under y if #1 is the key", "2 under x always" and "2 under y if #1 isn't the key".
+  answer = variables.read_through(p)
+  for outcome in answer {
+    for key in outcome.keys().keys().sorted() {
+      if outcome.value is some(value) and outcome.condition(key) is some(condition) {
+        Console.print("{value} under {key} {condition}")
+      }
+    }
+  }
+
+  // Suppose that p is x and q is y.
+  holding = answer.map(outcome => outcome.holds(other => if other == p { "x" } else { "y" }))
+  Console.print("{holding}")  // [false, true]
+}
+```
+
+There's one outcome for each write that the key might hold, however many keys it may be under. If the key might hold nothing, one last outcome has no value. The answer stays as it is when the map changes.
+
+| An outcome's | Gives |
+|-|-|
+| `value` | The value, or none if nothing would have been written. |
+| `keys()` | Those of the placeholder's keys under which it can happen, in no promised order. |
+| `condition(key)` | What the other placeholders have to be, supposing that this one is that key. It's none for a key that isn't the outcome's. |
+| `holds(key_of)` | Whether the whole outcome holds, given a function from a placeholder to its key. |
+
+A condition is of the kind that `read` gives, and never names the placeholder that was read through. So it has no hit if the write went through that one, through a settled one, or to a known key.
 
 ## Branching and going back
 A placeholder keeps the `label` that its map had when it was made, and two are equal exactly when their numbers and their labels both are. So one that was made before a copy works on both sides, whatever their labels become.
@@ -81,35 +124,41 @@ fn main() {
 ## Costs
 No call but `keys` and `to_map` looks at the whole map. `write`, `narrow` and `settle` take a step for each of the placeholder's keys, `placeholder` and `narrow` one for each key in their list, `read` one for each possibility, and `put` and `rule_out` just one. A call also takes a step for each older write that it hides, and a step may search the writes to one key. These are averages, since a table sometimes has to grow. `set_label` and `owns` take constant time. `read` and `to_map` copy the values that they return. Calling `holds` on all of a read's conditions takes a step or two for each, but listing or printing them all is quadratic, since each names the placeholders before it. A million placeholders that contend for one key are made, written, read and settled in about a second, and take about 600 MB (test/scale.stet).
 
+`read_through` takes a step for each of the placeholder's keys and for each condition that it returns, and then sorts the outcomes. It doesn't look at the writes that the placeholder's own write hides, and it copies each outcome's value once. Calling `holds` on all of an answer's outcomes takes time in proportion to its conditions, and an outcome's `keys` takes a step for each. Storing and loading through each of 200,000 placeholders, and then reading all of those writes through one more, takes about a quarter of a second (test/scale.stet).
+
 A discarded write's value is freed at once. A placeholder's remaining keys are kept for as long as the map is, even if nothing uses it any more, and the room for its other keys is given back as it's narrowed. So a copy of a map costs about as much as if its placeholders had started with the keys that they have now. A key that many writes once contended for can keep some kilobytes until they're all gone, which a copy doesn't pay for.
 
 ## What's proved
 For any sequence of calls with the map's own placeholders:
 - Whichever allowed keys the placeholders turn out to be, exactly one of a read's conditions holds, and its value is what an ordinary map would hold after the same writes in order. So the true value is always among those returned.
 - Every possibility that a read returns can really happen. They come newest write first, and no write comes twice.
-- A condition names only placeholders that the map owns, and that may be the key and may be another. Its misses are the hits of the possibilities before it, and only the last possibility has no hit.
-- Narrowing, settling or ruling out never adds a value to a read of any key. It drops just the keys that it was told to, is refused exactly when no key would be left, and then changes nothing.
+- A read's condition names only placeholders that the map owns, and that may be the key and may be another. Its misses are the hits of the possibilities before it, and only the last possibility has no hit.
+- Whichever allowed keys the placeholders turn out to be, exactly one outcome from `read_through` holds, and its value is what the ordinary map would hold at that placeholder's key.
+- Every outcome has a key, and can really happen under each of its keys. It stands for one write, or for none, and holds just when that's the last write to the placeholder's key. Outcomes come newest write first, with the one for no write last, and no write comes twice.
+- An outcome's conditions name only the map's other placeholders, that may be that key and may be another.
+- Narrowing, settling or ruling out never adds a value to a read of any key, an outcome to a read through any placeholder, or a key to an outcome. It drops just the keys that it was told to, is refused exactly when no key would be left, and then changes nothing.
 - `possible_keys` gives just the keys that a placeholder has left, and `settled_key` gives the key exactly when one is left.
 - `keys` gives just the keys that hold a value under some choice of the placeholders' keys.
 - A write is kept only while some choice of keys leaves it as a key's last write, and `write_count` is the number of such writes.
 - `to_map` gives none exactly when one of those writes went through a placeholder that isn't settled, so never once they're all settled. Whenever it gives the contents, they equal the ordinary map's.
 - A new map owns nothing. Making a placeholder adds just that one, which it didn't own before, and no other call changes what it owns. `owns` never panics.
 - A placeholder gets the next number and its map's label. Two that any maps make are equal exactly when their numbers and labels are.
-- The label starts at 0, and only `set_label` changes it. That changes no answer from `read`, `keys`, `to_map`, `write_count`, `owns`, `possible_keys` or `settled_key`.
+- The label starts at 0, and only `set_label` changes it. That changes no answer from `read`, `read_through`, `keys`, `to_map`, `write_count`, `owns`, `possible_keys` or `settled_key`.
 - No index or lookup in the package's own code can fail.
 
 ### Where the proofs stop
 - The code is generic, and the proofs are checked for three maps: from Int to Int, from Text to Text, and from a record with two fields to a list of Text (proved.stet).
 - They assume the claims of Stet's own libraries, and are about calls that return. They say nothing about time or memory.
 - A map's own placeholders are those that it `owns`. The proofs can't know that you meant another map's of the same number and label.
-- What a condition means is stated with its `hit()` and `misses()`, which `holds` is proved to follow.
+- What a condition means is stated with its `hit()` and `misses()`, which `holds` is proved to follow. An outcome's `holds` and `keys` are proved to follow its conditions.
 
 ## What's checked at run time
 A call that takes a placeholder, other than `owns`, panics if the map doesn't own it. The count of writes panics if it passes 63 bits.
 
 ## What's only tested
 - **Other types, and copies.** tests/model.tests compares every call with a model that keeps every write and tries every choice of keys. It has equal values, Text and record keys, values that own memory, labels that change, and maps that go on changing beside their copies. With over a thousand writes to one key, or placeholders with dozens of keys, the model searches back through its writes instead.
+- **The form of an outcome's conditions.** What they mean is proved. That their misses come newest first and once each, and that through a settled placeholder they're the ones that `read` gives, is only tested (tests/model.tests and tests/read_through.tests).
 - **Whole families of maps.** The proofs are about one or two maps at a time. tests/branches.tests copies, replaces and labels maps at random, and offers every placeholder to every map. So long as no two make placeholders under the same label, each has to accept just those that it made or inherited, and panic at the rest.
 - **Freeing.** tests/freeing.tests checks that a value is dropped in the very call after which no read could return it, with values that can't be copied.
-- **Costs.** tests/costs.tests counts each call's steps and allocated bytes at two sizes, and fails if they grow much faster than Costs says, or if a contending placeholder allocates over 1,000 bytes. tests/room.tests compares a copy of a narrowed map with a copy of one that knew its keys from the start. test/scale.stet runs a million, and fails at about twenty times the usual CPU time. The 600 MB was measured by hand.
+- **Costs.** tests/costs.tests counts each call's steps and allocated bytes at two sizes, and fails if they grow much faster than Costs says, if a contending placeholder allocates over 1,000 bytes, or if an outcome's value is copied twice. tests/room.tests compares a copy of a narrowed map with a copy of one that knew its keys from the start. test/scale.stet runs a million, or 200,000 for `read_through`, and fails at about twenty times the usual CPU time. The 600 MB was measured by hand.
 - **The wording** of conditions and of `NoKeyLeft` has example tests.
