@@ -108,7 +108,21 @@ internal fn Index.newest_after(self, key: K, time: Int) -> List<Listed> {
   }
 
   for entry in later {
+    invariant found.size <= entries.size and identical(_rest.entries(), entries[found.size..])
+    invariant every i, write in found {
+      write.time == entries[i].key and write.placeholder == entries[i].value
+    }
+
     found.push(Listed { time: entry.key, placeholder: entry.value })
+  }
+
+  // Without these, the prover needs a long search.
+  prove every t: Int {
+    t <= time or @at(key, t) is none or any write in found { write.time == t }
+  }
+
+  prove every i, write in found {
+    every j in 0..i { found[j].time < write.time }
   }
 
   found.reverse()
