@@ -1,7 +1,7 @@
 # Notes
 
 ## Open questions about the spec
-None.
+- Should a refused `assume` keep the steps before the one that fails? Its ticket gives the steps in order, and doesn't say. It keeps none, since it's a narrowing and rule 7 says that a refused one changes nothing.
 
 ## Rules that must always hold
 1. The true value is always among those that a read returns, whichever allowed keys the placeholders turn out to be.
@@ -16,12 +16,16 @@ None.
 10. When I read through a placeholder, exactly one outcome holds, whichever allowed keys the placeholders turn out to be. Its value is what an ordinary map, given the same writes, would hold at that placeholder's key.
 11. Every outcome can really happen under each of its keys.
 12. Narrowing any placeholder never adds an outcome, or a key to one.
+13. If I assume a possibility that I've just read, a read of that key then gives just its value, "always".
+14. Once I've assumed a condition, the choices of keys that are left are just those that were allowed before and that meet it.
 
 ## Other rules
 - A key that's repeated in a placeholder's list counts once, and a placeholder with one key is settled from the start.
 - Ruling out a key that the placeholder already couldn't be does nothing.
 - A placeholder can be written through any number of times, before or after it's settled.
 - A write keeps its place in the order when its placeholder is settled. It doesn't become the newest.
+- Assuming a condition is a narrowing, so rules 4, 7 and 12 hold of the whole call.
+- A condition that names a placeholder that the map doesn't own panics, even if it would also have been refused.
 
 The owner has decided these:
 - The caller names the branches with labels, so that importers needn't grant the package anything, not even random numbers.
