@@ -246,6 +246,19 @@ pub fn UncertainMap.rule_out(edit self, placeholder: Placeholder, key: K) fails 
   if keys.size == 1 { @writes.confirm(placeholder.number, keys.key_at(0)) }
 }
 
+// Says that a condition from a read of this key holds: its hit is the key, and its misses aren't.
+// If that would leave one of them with no key, it fails and changes nothing.
+pub fn UncertainMap.assume(edit self, key: K, condition: Condition) fails NoKeyLeft {
+  require if condition.hit() is some(hit) { @owns(hit) } else { true }
+  require condition.misses().all(miss => @owns(miss))
+
+  // A step can't be undone, so only the first may be left to fail. No step changes whether another
+  // would, since a condition names each placeholder once.
+  if condition.misses().any(miss => @settled_key(miss) == key) { fail NoKeyLeft {} }
+  if condition.hit() is some(hit) { @settle(hit, key) }
+  for miss in condition.misses() { @rule_out(miss, key) }
+}
+
 // Returns what a key might hold, newest write first. There's always at least one possibility, each
 // can really happen, and whichever keys the placeholders are, exactly one's condition holds.
 pub fn UncertainMap.read<K: Key + Copy + Owned, V: Owned + Copy>(
