@@ -3,7 +3,7 @@
 // Where there are too many worlds, it searches back through the writes instead.
 
 import random
-import uncertain { NoKeyLeft, Outcome, Placeholder, UncertainMap }
+import uncertain { Condition, NoKeyLeft, Outcome, Placeholder, UncertainMap }
 
 // Chooses one of a trial's keys, or one of the placeholders that have been made so far.
 type Pick = u16
@@ -16,6 +16,14 @@ type Step =
   | settle(Pick, Pick)
   | rule_out(Pick, Pick)
   | set_label(Int)
+
+  // These pick a key, or a placeholder to read through, and then one of the answer's conditions.
+  | assume_now(Pick, Pick)
+  | note_read(Pick, Pick)
+  | note_read_through(Pick, Pick)
+
+  // This picks one of the conditions that have been noted, however stale it is.
+  | assume_noted(Pick)
 
 // With four keys, a small trial can have 4^5 worlds, and each is tried after every step.
 table Scale | max_placeholders: Int {
@@ -81,6 +89,19 @@ fn Model.keep(edit self, number: Int, should_keep: fn(K) -> Bool) -> Bool {
   true
 }
 
+// Takes the steps that a condition stands for. Returns false, and changes nothing, if one of them
+// would leave no key.
+fn Model.assume(edit self, key: K, condition: Condition) -> Bool {
+  var tried = copy self
+  if condition.hit() is some(hit) and not tried.keep(hit.number, k => k == key) { return false }
+  for miss in condition.misses() {
+    if not tried.keep(miss.number, k => k != key) { return false }
+  }
+
+  @allowed = tried.allowed
+  true
+}
+
 type Trial<K: Key + Copy + Owned, V: Equal + Copy + Owned> {
   keys: List<K>,
 
@@ -89,6 +110,7 @@ type Trial<K: Key + Copy + Owned, V: Equal + Copy + Owned> {
   scale: Scale = :small,
   map: UncertainMap<K, V> = UncertainMap.new(),
   placeholders: List<Placeholder> = [],
+  noted: List<(K, Condition)> = [],
   model: Model<K> = Model {},
 }
 
@@ -110,7 +132,11 @@ fn Trial.run(edit self, step: Step) {
   @compare()
 
   // Narrowing never adds a possibility, not even one whose value was there already.
-  if step is :narrow(_, _) | :settle(_, _) | :rule_out(_, _) {
+  if step is :narrow(_, _)
+      | :settle(_, _)
+      | :rule_out(_, _)
+      | :assume_now(_, _)
+      | :assume_noted(_) {
     for at, key in @keys {
       after = @map.read(key)
       expect after.size <= before[at].size and after.all(it => before[at].has(it.value))
@@ -162,7 +188,48 @@ fn Trial.apply(edit self, step: Step) {
 
     // The model has no labels, since they mustn't change any answer.
     :set_label(label) => @map.set_label(label)
+    :assume_now(key_pick, pick) => {
+      key = @key(key_pick)
+      possibility = one_of(@map.read(key), pick)
+      @assume(key, possibility.condition)
+      expect @map.read(key).map(it => (it.value, "{it.condition}"))
+        == [(possibility.value, "always")]
+    }
+    :note_read(key_pick, pick) => {
+      key = @key(key_pick)
+      @noted.push((key, one_of(@map.read(key), pick).condition))
+    }
+    :note_read_through(through, pick) => if @picked(through) is some(number) {
+      answer = @map.read_through(@placeholders[number])
+      conditions = answer.flat_map(outcome => {
+        @keys.filter_map(key => outcome.condition(key).map(condition => (key, condition)))
+      })
+
+      @noted.push(one_of(conditions, pick))
+    }
+    :assume_noted(pick) => if not @noted.is_empty() {
+      (key, condition) = one_of(@noted, pick)
+      @assume(key, condition)
+    }
   }
+}
+
+fn one_of<T: Copy>(items: [T], pick: Pick) -> T { items[Int(pick) % items.size] }
+
+fn Trial.assume(edit self, key: K, condition: Condition) {
+  before = if @scale is :small { some(@model.worlds()) } else { none }
+  is_accepted = @model.assume(key, condition)
+  if is_accepted {
+    @map.assume(key, condition)
+  } else {
+    expect @map.assume(key, condition) fails NoKeyLeft {}
+  }
+
+  // The steps leave just the worlds that meet the condition, and are refused only if none does.
+  worlds = before else return
+  meeting = worlds.filter(world => condition.holds(p => world[p.number] == key))
+  expect is_accepted == not meeting.is_empty()
+  if is_accepted { expect @model.worlds() == meeting }
 }
 
 fn Trial.make(edit self, keys: [K]) {
@@ -364,6 +431,17 @@ test "it agrees when many writes contend for the same keys" (steps: List<Step>, 
   Trial { keys: four_keys, values: distinct_values(steps) }.play(pile + steps, pick)
 }
 
+// Generated steps seldom note a condition, make it stale and then assume it.
+test "it agrees when a condition is assumed after the map has changed" (
+  key: Pick,
+  pick: Pick,
+  since: [Step; 4],
+) {
+  note: Step = each(:note_read(key, pick), :note_read_through(key, pick))
+  steps = [note] + since[..] + [:assume_noted(0)]
+  Trial { keys: four_keys, values: distinct_values(steps) }.play(pile + steps, pick)
+}
+
 test "it agrees when writes store equal values" (steps: List<Step>, pick: Pick, values: [Bool; 5]) {
   Trial { keys: four_keys, values: copy values[..] }.play(pile + steps, pick)
 }
@@ -463,6 +541,9 @@ test "it agrees when over a thousand writes contend for one key" (seed: u64) {
     for _ in 0..40 { trial.apply(any_step(edit rng, 4)) }
     trial.compare()
   }
+
+  trial.apply(:assume_now(0, any_pick(edit rng)))
+  trial.compare()
 }
 
 test "it agrees when placeholders have dozens of keys" (seed: u64) {
