@@ -3,7 +3,7 @@
 
 import sim
 import tasks
-import uncertain { Placeholder, UncertainMap }
+import uncertain { Condition, Placeholder, UncertainMap }
 
 type Numbers = UncertainMap<Int, Int>
 
@@ -18,9 +18,26 @@ type Move =
   | set_label(Pick, Int)
   | use(Pick, Call, u8)
 
-type Call = write | narrow | settle | rule_out | possible_keys | settled_key | read_through
+type Call =
+  | write
+  | narrow
+  | settle
+  | rule_out
+  | possible_keys
+  | settled_key
+  | read_through
+  | assume_hit
+  | assume_miss
 
-data Made { placeholder: Placeholder, number: Int, label: Int }
+data Made {
+  placeholder: Placeholder,
+  number: Int,
+  label: Int,
+
+  // Each names this placeholder alone.
+  as_hit: Condition,
+  as_miss: Condition,
+}
 
 type Branch {
   // No two maps have the same id, not even a map and its copy.
@@ -52,7 +69,7 @@ fn Family.apply(edit self, move: Move, label_for: fn(Branch, Pick) -> Int) {
       edit branch = @branches[at]
       if branch.lineage.is_empty() { return }
       own = @made[branch.lineage[Int(pick) % branch.lineage.size]]
-      call.run(edit branch.map, own.placeholder)
+      call.run(edit branch.map, own)
     }
   }
 }
@@ -68,7 +85,18 @@ fn Family.make(edit self, at: Pick) {
   number = branch.lineage.size
   expect placeholder.number == number and "{placeholder}" == "#{number}"
   branch.lineage.push(@made.size)
-  @made.push(Made { placeholder, number, label: branch.label })
+
+  var scratch = copy branch.map
+  scratch.put(1, 0)
+  scratch.write(placeholder, 1)
+  [hit, miss] = scratch.read(1) else panic("only this placeholder contends")
+  @made.push(Made {
+    placeholder,
+    number,
+    label: branch.label,
+    as_hit: hit.condition,
+    as_miss: miss.condition,
+  })
 }
 
 fn Branch.set_label(edit self, label: Int) {
@@ -77,7 +105,8 @@ fn Branch.set_label(edit self, label: Int) {
 }
 
 // A refusal for leaving no key still means that the map accepted the placeholder.
-fn Call.run(self, edit map: Numbers, placeholder: Placeholder) {
+fn Call.run(self, edit map: Numbers, made: Made) {
+  placeholder = made.placeholder
   {
     match self {
       :write => map.write(placeholder, 1)
@@ -87,14 +116,16 @@ fn Call.run(self, edit map: Numbers, placeholder: Placeholder) {
       :possible_keys => _ = map.possible_keys(placeholder)
       :settled_key => _ = map.settled_key(placeholder)
       :read_through => _ = map.read_through(placeholder)
+      :assume_hit => map.assume(1, made.as_hit)
+      :assume_miss => map.assume(1, made.as_miss)
     }
   } catch _ {}
 }
 
-fn Call.panics(self, map: Numbers, placeholder: Placeholder) -> Bool {
+fn Call.panics(self, map: Numbers, made: Made) -> Bool {
   tasks.isolated(() => {
     var mine = copy map
-    @run(edit mine, placeholder)
+    @run(edit mine, made)
   }) catch tasks.StopReport(report) {
     expect report.reason is :panic
     return true
@@ -125,7 +156,7 @@ test "with labels of its own, a map accepts just what it made or inherited" (
   sim.allow_panics(3 * family.made.size)
   for branch in family.branches {
     for at, made in family.made {
-      expect call.panics(branch.map, made.placeholder) == not branch.lineage.has(at)
+      expect call.panics(branch.map, made) == not branch.lineage.has(at)
     }
   }
 }

@@ -94,3 +94,16 @@ test "a value is freed as soon as no read can return it, and no sooner" (steps: 
   drop(tracked)
   expect Memory.freed.size == twin.written
 }
+
+test "assuming a condition frees the values that it hides, in that call" {
+  var tracked = Run<Tracked>.start(), twin = Run<Int>.start()
+  for step in [Step.write(0), :write(1), :write(2), :put(:b), :put(:c)] {
+    tracked.apply(step, number => Tracked { number })
+    twin.apply(step, number => number)
+  }
+
+  expect Memory.freed.is_empty()
+  assumed = twin.map.read(:a)[each(0..4)]
+  tracked.map.assume(:a, assumed.condition)
+  expect Memory.freed.sorted() == [0, 1, 2].filter(number => assumed.value != number)
+}
