@@ -90,6 +90,32 @@ fn is_under_x_and_y(outcome: Outcome<Text, Int>, miss_count: Int) -> Bool {
     and ["x", "y"].all(key => outcome.condition(key)?.misses().size == miss_count)
 }
 
+// Each write may be at key 0 or at a key of its own, and one read at a time says which.
+fn assume_after_each_store(size: Size) {
+  var map = Numbers.new()
+  for n in 1..=size {
+    map.write(map.placeholder([0, n]), n)
+    map.assume(n, map.read(n)[0].condition)
+  }
+
+  check_each_key_holds_itself(map, size)
+}
+
+// The same writes, but one condition says that they all missed key 0.
+fn assume_that_all_missed(size: Size) {
+  var map = Numbers.new()
+  for n in 1..=size { map.write(map.placeholder([0, n]), n) }
+  possibilities = map.read(0)
+  check(possibilities.size == size + 1, "every write contends")
+  map.assume(0, possibilities[size].condition)
+  check_each_key_holds_itself(map, size)
+}
+
+fn check_each_key_holds_itself(map: Numbers, size: Size) {
+  expected = Map.of_pairs(List.filled_by(size, n => (n + 1, n + 1)))
+  check(map.to_map() == expected, "each write went to its own key, and none to 0")
+}
+
 // Each shape takes a microsecond or so for each item. The limit is on CPU time, and leaves room for
 // a slower machine. tests/costs.tests is what notices a smaller slip.
 fn timed<E: Copy>(name: Str, size: Size, run: concurrent fn() fails E) {
@@ -115,6 +141,8 @@ fn main() {
   timed("steady turnover", size, () => steady_turnover(size))
   timed("many labels", size, () => many_labels(size))
 
-  // By default this is 200,000 stores, and has five seconds.
+  // By default each of these is 200,000 stores, and has five seconds.
   timed("a load after each store", size / 5, () => load_after_each_store(size / 5))
+  timed("an assumption after each store", size / 5, () => assume_after_each_store(size / 5))
+  timed("one assumption that all missed", size / 5, () => assume_that_all_missed(size / 5))
 }

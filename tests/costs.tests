@@ -3,7 +3,7 @@
 
 import runtime
 import sim
-import uncertain { Placeholder, UncertainMap }
+import uncertain { NoKeyLeft, Placeholder, UncertainMap }
 
 type Numbers = UncertainMap<Int, Int>
 
@@ -48,6 +48,8 @@ type Call =
   | settle_here
   | settle_elsewhere
   | rule_out
+  | assume_hit
+  | assume_miss
   | ask
   | set_label
   | owns
@@ -82,6 +84,8 @@ test "a call about one placeholder or key doesn't pay for the rest of the map" {
           :settle_here => map.settle(p, 0)
           :settle_elsewhere => map.settle(p, own_key)
           :rule_out => map.rule_out(p, 0)
+          :assume_hit => map.assume(own_key, map.read(own_key)[0].condition)
+          :assume_miss => map.assume(own_key, map.read(own_key)[1].condition)
           :ask => expect map.settled_key(p) is none and map.write_count() == size
           :set_label => map.set_label(n)
           :owns => expect map.owns(p)
@@ -138,6 +142,30 @@ test "finding the condition that holds takes a step for each write" {
     cost_of(() => {
       // The newer half of the writes missed the key, and the older half hit it.
       expect possibilities.count(it => it.condition.holds(p => p.number < size / 2)) == 1
+    })
+  })
+}
+
+test "assuming a condition takes a step for each miss, and for each write that it hides" {
+  halves = each(0, 1, 2)
+  expect_linear(size => {
+    var map = crowded(size).0
+    condition = map.read(0)[size * halves / 2].condition
+    cost_of(() => map.assume(0, condition))
+  })
+}
+
+test "assuming a condition, or refusing it, doesn't pay for the rest of its read" {
+  expect_linear(size => {
+    var map = crowded(size).0
+    answer = map.read(0)
+    map.assume(0, answer[1].condition)
+    cost_of(() => {
+      for _ in 0..size {
+        map.assume(0, answer[1].condition)
+        expect map.assume(0, answer[0].condition) fails NoKeyLeft {}
+        expect map.assume(0, answer[2].condition) fails NoKeyLeft {}
+      }
     })
   })
 }
@@ -223,6 +251,8 @@ type WideCall =
   | put_each
   | read_each
   | rule_out_each
+  | assume_hit
+  | assume_each_miss
   | ask_each
 
 test "a placeholder with many keys costs a step for each" {
@@ -240,6 +270,8 @@ test "a placeholder with many keys costs a step for each" {
       :put_each => for key in keys { map.put(key, 2) }
       :read_each => for key in keys { expect map.read(key).size == 2 }
       :rule_out_each => for key in keys[1..] { map.rule_out(p, key) }
+      :assume_hit => map.assume(0, map.read(0)[0].condition)
+      :assume_each_miss => for key in keys[1..] { map.assume(key, map.read(key)[1].condition) }
       :ask_each => for key in keys { expect map.possible_keys(p).has(key) }
     })
   })
