@@ -28,6 +28,13 @@ pub data Possibility<V: Owned> { value: V?, condition: Condition }
 // list, since a copy for each would take quadratic space.
 pub type Condition { contenders: Frozen<List<Placeholder>>, position: Size }
   where position <= contenders.size
+  claim has_no_repeats(@contenders)
+
+internal spec fn has_no_repeats(placeholders: [Placeholder]) -> Bool {
+  every i, p in placeholders {
+    every j in 0..i { placeholders[j].number != p.number }
+  }
+}
 
 // The placeholder that has to be the key. It's none for the last possibility of a read, which is
 // what the key holds if every uncertain write missed it.
@@ -69,6 +76,7 @@ internal fn possibilities<V: Owned>(
   take values: List<V?>,
 ) -> List<Possibility<V>> {
   require values.size == contenders.size + 1
+  proved require has_no_repeats(contenders)
 
   claim result.size == old values.size
   claim every i, possibility in result {

@@ -107,6 +107,7 @@ fn make_every_call<K: Key + Copy + Owned, V: Equal + Copy + Owned>(keys: [K], ke
   map.write(placeholder, value)
   _ = narrowing_adds_nothing(edit map, placeholder, :narrow(keys), key)
   _ = narrowing_adds_no_outcome(edit map, placeholder, :narrow(keys), placeholder)
+  map.assume(key, map.read(key)[0].condition)
   for outcome in map.read_through(placeholder) {
     _ = outcome.keys()
 

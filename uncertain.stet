@@ -252,11 +252,39 @@ pub fn UncertainMap.assume(edit self, key: K, condition: Condition) fails NoKeyL
   require if condition.hit() is some(hit) { @owns(hit) } else { true }
   require condition.misses().all(miss => @owns(miss))
 
+  claim if succeeds {
+    @assumed(old self, key, condition.hit(), condition.misses())
+  } else {
+    identical(self, old self)
+  }
+
+  // The worlds that are left are those that meet the condition, and it fails only if none does.
+  claim every world: List<K> {
+    if succeeds {
+      @allows(world) == ((old self).allows(world) and holds_in(condition, key, world))
+    }
+  }
+
+  claim fails == not any world: List<K> {
+    (old self).allows(world) and holds_in(condition, key, world)
+  } by {
+    condition_can_be_met(old self, key, condition)
+  }
+
   // A step can't be undone, so only the first may be left to fail. No step changes whether another
   // would, since a condition names each placeholder once.
   if condition.misses().any(miss => @settled_key(miss) == key) { fail NoKeyLeft {} }
   if condition.hit() is some(hit) { @settle(hit, key) }
-  for miss in condition.misses() { @rule_out(miss, key) }
+  for at, miss in condition.misses() {
+    invariant @assumed(old self, key, condition.hit(), condition.misses()[..at])
+
+    // The miss still has some other key, so this step can't fail.
+    spec other = other_than(key, (old @candidates)[miss.number])
+    prove other != key
+    prove condition.hit()?.number != miss.number
+    prove @may_be(:through(miss.number), other)
+    @rule_out(miss, key)
+  }
 }
 
 // Returns what a key might hold, newest write first. There's always at least one possibility, each
@@ -553,6 +581,30 @@ spec fn UncertainMap.narrowed(
       every key: K {
         keys.has(key)
           == (before.candidates[number].has(key) and (number != placeholder.number or is_kept(key)))
+      }
+    }
+}
+
+// Whether the hit kept just this key, the misses lost just this key, and the other placeholders and
+// the history of writes are as they were.
+spec fn UncertainMap.assumed(
+  self,
+  before: UncertainMap<K, V>,
+  key: K,
+  hit: Placeholder?,
+  misses: [Placeholder],
+) -> Bool {
+  identical(@history, before.history)
+    and @candidates.size == before.candidates.size
+    and every number, keys in @candidates {
+      every k: K {
+        keys.has(k)
+          == (before.candidates[number].has(k)
+            and if k == key {
+              every miss in misses { miss.number != number }
+            } else {
+              hit?.number != number
+            })
       }
     }
 }

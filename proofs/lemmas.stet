@@ -318,3 +318,28 @@ proof fn kept_writes_are_counted_once<K: Key + Copy + Owned, V: Owned>(map: Unce
   pigeonhole(kept, time => time, mattering)
   pigeonhole(mattering, time => time, kept)
 }
+
+// A condition names each placeholder once, so it can be met if each of its parts can.
+proof fn condition_can_be_met<K: Key + Copy + Owned, V: Owned>(
+  map: UncertainMap<K, V>,
+  key: K,
+  condition: Condition,
+) {
+  require if condition.hit() is some(hit) { map.owns(hit) }
+  require every miss in condition.misses() { map.owns(miss) }
+
+  spec can_hit = if condition.hit() is some(hit) {
+    map.may_be(:through(hit.number), key)
+  } else {
+    true
+  }
+
+  spec can_miss = every miss in condition.misses() { not map.must_be(:through(miss.number), key) }
+
+  claim (can_hit and can_miss)
+    == any world: List<K> { map.allows(world) and holds_in(condition, key, world) }
+
+  all_miss = map.candidates.map(keys => other_than(key, keys))
+  met = if condition.hit() is some(hit) { all_miss.with_item_at(hit.number, key) } else { all_miss }
+  prove if can_hit and can_miss { map.allows(met) and holds_in(condition, key, met) }
+}
