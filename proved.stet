@@ -1,9 +1,13 @@
 // Laws about several calls, and the types that the package's claims are proved for. This file is
 // only here for its proofs, and users can't import it.
 
-import ./uncertain { Placeholder, UncertainMap }
+import ./uncertain { Condition, Placeholder, UncertainMap }
 
-type Narrowing<K: Key + Copy + Owned> = narrow(List<K>) | settle(K) | rule_out(K)
+type Narrowing<K: Key + Copy + Owned> =
+  | narrow(List<K>)
+  | settle(K)
+  | rule_out(K)
+  | assume(K, Condition)
 
 fn Narrowing.apply<K: Key + Copy + Owned, V: Owned>(
   self,
@@ -15,6 +19,7 @@ fn Narrowing.apply<K: Key + Copy + Owned, V: Owned>(
       :narrow(keys) => map.narrow(placeholder, keys)
       :settle(only) => map.settle(placeholder, only)
       :rule_out(other) => map.rule_out(placeholder, other)
+      :assume(key, condition) => map.assume(key, condition)
     }
   } catch _ {}
 }
@@ -56,6 +61,26 @@ fn narrowing_adds_no_outcome<K: Key + Copy + Owned, V: Equal + Copy + Owned>(
   after.all(now => before.any(earlier => {
     earlier.time == now.time and earlier.value == now.value and earlier.keys().has_all(now.keys())
   }))
+}
+
+// A possibility that was just read can be assumed, and is then the only one, with no condition.
+fn assumed_possibility_is_certain<K: Key + Copy + Owned, V: Equal + Copy + Owned>(
+  edit map: UncertainMap<K, V>,
+  key: K,
+  at: Int,
+) -> Bool {
+  claim succeeds and result
+
+  spec wider = map
+  before = map.read(key)
+  assumed = before.get(at) else return true
+  map.assume(key, assumed.condition)
+  after = map.read(key)
+  proof uncertain.assumed_write_is_certain(wider, map, key, before, at, after)
+  after.size == 1
+    and after[0].value == assumed.value
+    and after[0].condition.hit() is none
+    and after[0].condition.misses().is_empty()
 }
 
 // Any two maps make equal placeholders exactly when the numbers and the labels are the same. A map
@@ -107,7 +132,7 @@ fn make_every_call<K: Key + Copy + Owned, V: Equal + Copy + Owned>(keys: [K], ke
   map.write(placeholder, value)
   _ = narrowing_adds_nothing(edit map, placeholder, :narrow(keys), key)
   _ = narrowing_adds_no_outcome(edit map, placeholder, :narrow(keys), placeholder)
-  map.assume(key, map.read(key)[0].condition)
+  _ = assumed_possibility_is_certain(edit map, key, 0)
   for outcome in map.read_through(placeholder) {
     _ = outcome.keys()
 

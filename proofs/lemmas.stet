@@ -343,3 +343,36 @@ proof fn condition_can_be_met<K: Key + Copy + Owned, V: Owned>(
   met = if condition.hit() is some(hit) { all_miss.with_item_at(hit.number, key) } else { all_miss }
   prove if can_hit and can_miss { map.allows(met) and holds_in(condition, key, met) }
 }
+
+// Wherever the assumed condition holds, the key's last write is the same one. Each possibility
+// that's left can happen, and two would stand for different writes.
+internal proof fn assumed_write_is_certain<K: Key + Copy + Owned, V: Owned>(
+  wider: UncertainMap<K, V>,
+  map: UncertainMap<K, V>,
+  key: K,
+  before: [Possibility<V>],
+  at: Int,
+  after: [Possibility<V>],
+) {
+  require wider.writes.is_answer(key, before), 0 <= at < before.size
+  require map.writes.is_answer(key, after), identical(map.history, wider.history)
+  require every world: List<K> {
+    if map.allows(world) {
+      wider.allows(world) and holds_in(before[at].condition, key, world)
+    }
+  }
+
+  claim after.size == 1 and identical(after[0].value, before[at].value)
+
+  all_miss = world_where(map, key, none)
+  condition_picks_its_write(wider, key, before, at, all_miss)
+  last_write_is_kept(map, key, all_miss)
+  if after[0].condition.hit() is some(hit) {
+    one_hits = world_where(map, key, hit.number)
+    condition_picks_its_write(wider, key, before, at, one_hits)
+    last_write_is_kept(map, key, one_hits)
+  }
+
+  answer_is_true(wider, key, before, all_miss)
+  answer_is_true(map, key, after, all_miss)
+}
