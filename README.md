@@ -35,6 +35,7 @@ demo/main.stet is a longer example. Build it with `stet build demo/main.stet -o 
 | `narrow(placeholder, keys)` | Keeps only those of the placeholder's keys that are in the list. |
 | `rule_out(placeholder, key)` | Says that it isn't this key. |
 | `settle(placeholder, key)` | Says that it is this key. |
+| `assume(key, condition)` | Says that a condition from a read of this key holds. |
 | `possible_keys(placeholder)`, `settled_key(placeholder)` | Give the keys that it may still be, and its key if only one is left. |
 | `keys()` | Gives the keys that might hold a value. |
 | `to_map()` | Gives the contents as an ordinary Map, or none while a write to an unknown key is being kept. |
@@ -42,7 +43,7 @@ demo/main.stet is a longer example. Build it with `stet build demo/main.stet -o 
 | `label`, `set_label(label)` | Give and set the map's label, which is any Int, and 0 at first. |
 | `owns(placeholder)` | Says whether the placeholder equals one that the map made, or inherited by being copied. |
 
-A call that would leave a placeholder with no key fails with `NoKeyLeft`. Every call that takes a placeholder, but `owns`, panics if the map doesn't own it.
+A call that would leave a placeholder with no key fails with `NoKeyLeft`, and changes nothing. Every call that takes a placeholder, but `owns`, panics if the map doesn't own it, and so does `assume` for each one that its condition names.
 
 Each possibility from `read` has a `value`, which is none if nothing would have been written to the key, and a `condition`. A condition's `hit()` is the placeholder that has to be the key, if there is one, and its `misses()` are those that have to be some other key. `holds(is_the_key)` evaluates it. A placeholder's `number` counts from 0, so a list can hold your own names for them.
 
@@ -88,6 +89,32 @@ There's one outcome for each write that the key might hold, however many keys it
 
 A condition is of the kind that `read` gives, and never names the placeholder that was read through. So it has no hit if the write went through that one, through a settled one, or to a known key.
 
+## Assuming a condition
+When an analyzer enters `if (x == 2)`, or a clerk hears that 2 is right, give that possibility's condition back to the map. `assume` settles its hit to the key, if it has one, and then rules the key out for each of its misses.
+
+```stet
+import local/uncertain { UncertainMap }
+
+fn main() {
+  var variables = UncertainMap<Text, Int>.new()
+  variables.put("x", 1)
+  variables.write(variables.placeholder(["x", "y"]), 2)
+  variables.write(variables.placeholder(["x", "z"]), 3)
+
+  // x may hold 3, 2 or 1. It holds 2 "if #0 is the key and #1 isn't".
+  answer = variables.read("x")
+  variables.assume("x", answer[1].condition)
+
+  // Prints "x=2 z=3".
+  if variables.to_map() is some(contents) { Console.print("x={contents["x"]} z={contents["z"]}") }
+}
+```
+
+- Pass the key that was read. A condition doesn't record it, so another key would be taken at its word.
+- The condition may come from an earlier read, or from a copy of the map. It speaks only of placeholders, so writes that were made since still count, and the key may hold one of those.
+- A step that says what's already known does nothing, and so does assuming "always". If any step would leave a placeholder with no key, the call fails with `NoKeyLeft` and takes none of them.
+- An outcome's `condition(key)` works too. It doesn't name the placeholder that was read through, so call `settle` as well if that one is the key.
+
 ## Branching and going back
 A placeholder keeps the `label` that its map had when it was made, and two are equal exactly when their numbers and their labels both are. So one that was made before a copy works on both sides, whatever their labels become.
 
@@ -126,6 +153,8 @@ No call but `keys` and `to_map` looks at the whole map. `write`, `narrow` and `s
 
 `read_through` takes a step for each of the placeholder's keys and for each condition that it returns, and then sorts the outcomes. It doesn't look at the writes that the placeholder's own write hides, and it copies each outcome's value once. Calling `holds` on all of an answer's outcomes takes time in proportion to its conditions, and an outcome's `keys` takes a step for each. Storing and loading through each of 200,000 placeholders, and then reading all of those writes through one more, takes about a quarter of a second (test/scale.stet).
 
+`assume` costs what its `settle` and its `rule_out`s would: a step for each of the hit's keys, one for each miss, and one for each older write that it hides. A refusal takes at most a step for each placeholder that the condition names. Making 200,000 placeholders, writing through each and assuming a condition for each, or one condition for them all, takes about a quarter of a second or less (test/scale.stet).
+
 A discarded write's value is freed at once. A placeholder's remaining keys are kept for as long as the map is, even if nothing uses it any more, and the room for its other keys is given back as it's narrowed. So a copy of a map costs about as much as if its placeholders had started with the keys that they have now. A key that many writes once contended for can keep some kilobytes until they're all gone, which a copy doesn't pay for.
 
 ## What's proved
@@ -137,6 +166,8 @@ For any sequence of calls with the map's own placeholders:
 - Every outcome has a key, and can really happen under each of its keys. It stands for one write, or for none, and holds just when that's the last write to the placeholder's key. Outcomes come newest write first, with the one for no write last, and no write comes twice.
 - An outcome's conditions name only the map's other placeholders, that may be that key and may be another.
 - Narrowing, settling or ruling out never adds a value to a read of any key, an outcome to a read through any placeholder, or a key to an outcome. It drops just the keys that it was told to, is refused exactly when no key would be left, and then changes nothing.
+- Assuming a condition leaves just the choices of keys that were allowed before and that meet it, and adds or reorders no write. It's refused exactly when no choice would be left, and then changes nothing. Like any narrowing, it never adds a value, an outcome or a key to one.
+- Assuming a possibility that was just read is never refused, and a read of that key then gives just its value, with no hit and no misses.
 - `possible_keys` gives just the keys that a placeholder has left, and `settled_key` gives the key exactly when one is left.
 - `keys` gives just the keys that hold a value under some choice of the placeholders' keys.
 - A write is kept only while some choice of keys leaves it as a key's last write, and `write_count` is the number of such writes.
@@ -153,12 +184,12 @@ For any sequence of calls with the map's own placeholders:
 - What a condition means is stated with its `hit()` and `misses()`, which `holds` is proved to follow. An outcome's `holds` and `keys` are proved to follow its conditions.
 
 ## What's checked at run time
-A call that takes a placeholder, other than `owns`, panics if the map doesn't own it. The count of writes panics if it passes 63 bits.
+A call that takes a placeholder, other than `owns`, panics if the map doesn't own it. `assume` checks all of its condition's placeholders before it changes or refuses anything. The count of writes panics if it passes 63 bits.
 
 ## What's only tested
-- **Other types, and copies.** tests/model.tests compares every call with a model that keeps every write and tries every choice of keys. It has equal values, Text and record keys, values that own memory, labels that change, and maps that go on changing beside their copies. With over a thousand writes to one key, or placeholders with dozens of keys, the model searches back through its writes instead.
+- **Other types, and copies.** tests/model.tests compares every call with a model that keeps every write and tries every choice of keys. It has equal values, Text and record keys, values that own memory, labels that change, conditions that have gone stale, and maps that go on changing beside their copies. With over a thousand writes to one key, or placeholders with dozens of keys, the model searches back through its writes instead.
 - **The form of an outcome's conditions.** What they mean is proved. That their misses come newest first and once each, and that through a settled placeholder they're the ones that `read` gives, is only tested (tests/model.tests and tests/read_through.tests).
 - **Whole families of maps.** The proofs are about one or two maps at a time. tests/branches.tests copies, replaces and labels maps at random, and offers every placeholder to every map. So long as no two make placeholders under the same label, each has to accept just those that it made or inherited, and panic at the rest.
 - **Freeing.** tests/freeing.tests checks that a value is dropped in the very call after which no read could return it, with values that can't be copied.
-- **Costs.** tests/costs.tests counts each call's steps and allocated bytes at two sizes, and fails if they grow much faster than Costs says, if a contending placeholder allocates over 1,000 bytes, or if an outcome's value is copied twice. tests/room.tests compares a copy of a narrowed map with a copy of one that knew its keys from the start. test/scale.stet runs a million, or 200,000 for `read_through`, and fails at about twenty times the usual CPU time. The 600 MB was measured by hand.
+- **Costs.** tests/costs.tests counts each call's steps and allocated bytes at two sizes, and fails if they grow much faster than Costs says, if a contending placeholder allocates over 1,000 bytes, or if an outcome's value is copied twice. tests/room.tests compares a copy of a narrowed map with a copy of one that knew its keys from the start. test/scale.stet runs a million, or 200,000 for `read_through` and `assume`, and fails at about twenty times the usual CPU time. The 600 MB was measured by hand.
 - **The wording** of conditions and of `NoKeyLeft` has example tests.
