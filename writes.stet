@@ -267,6 +267,10 @@ internal fn Writes.read<K: Key + Copy + Owned, V: Owned + Copy>(
   var values: List<V?> = numbers.map(number => some(@pending[number].value))
   values.push(@certain.get(key))
   contenders = numbers.map(number => Placeholder.new(number, labels[number]))
+
+  // A placeholder has one pending write, and the index lists each time once.
+  prove every i, number in numbers { @time_of(number) == @index.times(key)[i] }
+  prove answers.has_no_repeats(contenders)
   answers.possibilities(contenders, values)
 }
 
