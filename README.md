@@ -158,30 +158,46 @@ No call but `keys` and `to_map` looks at the whole map. `write`, `narrow` and `s
 A discarded write's value is freed at once. A placeholder's remaining keys are kept for as long as the map is, even if nothing uses it any more, and the room for its other keys is given back as it's narrowed. So a copy of a map costs about as much as if its placeholders had started with the keys that they have now. A key that many writes once contended for can keep some kilobytes until they're all gone, which a copy doesn't pay for.
 
 ## What's proved
-For any sequence of calls with the map's own placeholders:
-- Whichever allowed keys the placeholders turn out to be, exactly one of a read's conditions holds, and its value is what an ordinary map would hold after the same writes in order. So the true value is always among those returned.
-- Every possibility that a read returns can really happen. They come newest write first, and no write comes twice.
-- A read's condition names only placeholders that the map owns, and that may be the key and may be another. Its misses are the hits of the possibilities before it, and only the last possibility has no hit.
-- Whichever allowed keys the placeholders turn out to be, exactly one outcome from `read_through` holds, and its value is what the ordinary map would hold at that placeholder's key.
-- Every outcome has a key, and can really happen under each of its keys. It stands for one write, or for none, and holds just when that's the last write to the placeholder's key. Outcomes come newest write first, with the one for no write last, and no write comes twice.
-- An outcome's conditions name only the map's other placeholders, that may be that key and may be another.
-- Narrowing, settling or ruling out never adds a value to a read of any key, an outcome to a read through any placeholder, or a key to an outcome. It drops just the keys that it was told to, is refused exactly when no key would be left, and then changes nothing.
-- Assuming a condition leaves just the choices of keys that were allowed before and that meet it, and adds or reorders no write. It's refused exactly when no choice would be left, and then changes nothing. Like any narrowing, it never adds a value, an outcome or a key to one.
-- Assuming a possibility that was just read is never refused, and a read of that key then gives just its value, with no hit and no misses.
-- `possible_keys` gives just the keys that a placeholder has left, and `settled_key` gives the key exactly when one is left.
-- `keys` gives just the keys that hold a value under some choice of the placeholders' keys.
-- A write is kept only while some choice of keys leaves it as a key's last write, and `write_count` is the number of such writes.
-- `to_map` gives none exactly when one of those writes went through a placeholder that isn't settled, so never once they're all settled. Whenever it gives the contents, they equal the ordinary map's.
-- A new map owns nothing. Making a placeholder adds just that one, which it didn't own before, and no other call changes what it owns. `owns` never panics.
-- A placeholder gets the next number and its map's label. Two that any maps make are equal exactly when their numbers and labels are.
-- The label starts at 0, and only `set_label` changes it. That changes no answer from `read`, `read_through`, `keys`, `to_map`, `write_count`, `owns`, `possible_keys` or `settled_key`.
+These hold after any sequence of calls with the map's own placeholders. A *choice* gives each placeholder one of the keys that it has left. Under a choice, a key's *true value* is what an ordinary map would hold there after the same writes in order.
+
+**Reading a key**
+- Under every choice, exactly one possibility's condition holds, and it has the true value. So the true value is always among those returned.
+- Every possibility can really happen. They come newest write first, and no write comes twice.
+- A condition names only the map's own placeholders, and only those that may or may not be the key.
+- Only the last possibility has no hit. Each one's misses are the hits of those before it.
+
+**Reading through a placeholder**
+- Under every choice, exactly one outcome holds, and it has the true value of the placeholder's key.
+- Every outcome has at least one key, and can really happen under each of them.
+- An outcome holds just when its write is the last to the placeholder's key. The outcome with no value holds just when nothing was written there.
+- Outcomes come newest write first, with that one last, and no write comes twice.
+- An outcome's condition for a key names only the map's other placeholders, and only those that may or may not be that key.
+
+**Narrowing,** by `narrow`, `settle`, `rule_out` or `assume`
+- It never adds a value to any read, an outcome to any read through a placeholder, or a key to an outcome.
+- `narrow`, `settle` and `rule_out` drop just the keys that they're told to. `assume` drops just the choices that don't meet its condition.
+- It's refused exactly when no choice would be left, and then changes nothing. It never adds or reorders a write.
+- Assuming a possibility that you've just read is never refused. A read of that key then gives just its value, with no hit and no misses.
+
+**The whole map**
+- `keys` gives just the keys that hold a value under some choice.
+- A write is kept only while some choice makes it a key's last write. `write_count` counts just those writes.
+- Whenever `to_map` gives the contents, they're the true values. It gives none exactly when a kept write went through a placeholder that isn't settled, so never once they're all settled.
 - No index or lookup in the package's own code can fail.
 
+**Placeholders and labels**
+- A placeholder starts with just the keys in its list. `possible_keys` gives those that it has left, and `settled_key` gives its key exactly when one is left.
+- A placeholder gets the next number and its map's label. Two are equal exactly when their numbers and labels are, whichever maps made them.
+- A new map owns nothing. Making a placeholder adds just that one, which it didn't own before, and no other call changes what it owns. `owns` never panics.
+- The label starts at 0, and only `set_label` changes it. That changes no answer from `read`, `read_through`, `keys`, `to_map`, `write_count`, `owns`, `possible_keys` or `settled_key`.
+
+The `holds` of a condition or an outcome, and an outcome's `keys`, are proved to agree with the hits and misses that the rules above speak of.
+
 ### Where the proofs stop
-- The code is generic, and the proofs are checked for three maps: from Int to Int, from Text to Text, and from a record with two fields to a list of Text (proved.stet).
-- They assume the claims of Stet's own libraries, and are about calls that return. They say nothing about time or memory.
-- A map's own placeholders are those that it `owns`. The proofs can't know that you meant another map's of the same number and label.
-- What a condition means is stated with its `hit()` and `misses()`, which `holds` is proved to follow. An outcome's `holds` and `keys` are proved to follow its conditions.
+- They cover three kinds of map: from Int to Int, from Text to Text, and from a record with two fields to a list of Text (proved.stet). Other types run the same code.
+- They trust Stet's own libraries, parts of which aren't proved.
+- They're about calls that return, and say nothing about time or memory.
+- They can't know what you meant. Another map's placeholder counts as this map's own if it has the same number and label as one, and `assume` applies a condition to whichever key you pass.
 
 ## What's checked at run time
 A call that takes a placeholder, other than `owns`, panics if the map doesn't own it. `assume` checks all of its condition's placeholders before it changes or refuses anything. The count of writes panics if it passes 63 bits.
