@@ -1,7 +1,7 @@
 # Notes
 
 ## Open questions about the spec
-- Should a refused `assume` keep the steps before the one that fails? Its ticket gives the steps in order, and doesn't say. It keeps none, since it's a narrowing and rule 7 says that a refused one changes nothing.
+None.
 
 ## Rules that must always hold
 1. The true value is always among those that a read returns, whichever allowed keys the placeholders turn out to be.
@@ -29,6 +29,8 @@
 
 The owner has decided these:
 - The caller names the branches with labels, so that importers needn't grant the package anything, not even random numbers.
+- A copy starts with its source's label, and going back to a saved copy doesn't change that label.
+- A refused assumption keeps none of its steps.
 - Values are never compared, so a write of an equal value is kept like any other. A read, of a key or through a placeholder, lists the value once for each write that could have left it, and `to_map` can give none although the contents are certain.
 - Keys and contents come in no promised order, from `keys`, `possible_keys`, `to_map` or an outcome. So the settled contents are `==` to an ordinary Map's, but a loop may visit them in another order.
 - For now a key can't be removed. A caller who needs that can store optional values, and write none.
