@@ -17,6 +17,7 @@ fn main() {
     if possibility.value is some(value) { Console.print("{value} {possibility.condition}") }
   }
 
+  // Prints "x=1 y=2".
   variables.settle(pointer, "y")
   if variables.to_map() is some(contents) { Console.print("x={contents["x"]} y={contents["y"]}") }
 }
@@ -208,4 +209,5 @@ A call that takes a placeholder, other than `owns`, panics if the map doesn't ow
 - **Whole families of maps.** The proofs are about one or two maps at a time. tests/branches.tests copies, replaces and labels maps at random, and offers every placeholder to every map. So long as no two make placeholders under the same label, each has to accept just those that it made or inherited, and panic at the rest.
 - **Freeing.** tests/freeing.tests checks that a value is dropped in the very call after which no read could return it, with values that can't be copied.
 - **Costs.** tests/costs.tests counts each call's steps and allocated bytes at two sizes, and fails if they grow much faster than Costs says, if a contending placeholder allocates over 1,000 bytes, or if an outcome's value is copied twice. tests/room.tests compares a copy of a narrowed map with a copy of one that knew its keys from the start. test/scale.stet runs a million, or 200,000 for `read_through` and `assume`, and fails at about twenty times the usual CPU time. The 600 MB was measured by hand.
+- **This page's examples.** test/readme.stet runs each in a program that has added the package, and fails if it doesn't print what its comments say.
 - **The wording** of conditions and of `NoKeyLeft` has example tests.

@@ -1,0 +1,47 @@
+// Runs each of README.md's examples as a user would, in a program that has added the package, and
+// compares what it prints with what its comments say.
+
+import exec
+import io
+
+data BadExample { number: Int, problem: Text }
+
+fn examples(readme: Str) -> List<Text> {
+  readme.split_text("```stet\n").list()[1..].map(rest => copy rest.cut_text("```").0)
+}
+
+// An example gives its output in quotes after "// Prints", or in a comment after the call.
+fn promised_output(example: Str) -> Text {
+  var output = ""
+  for line in example.lines() {
+    (code, after) = line.cut_text("// ")
+    comment = after else continue
+    if code.contains("Console.print") {
+      output.add("{comment}\n")
+    } else if comment.starts_with("Prints ") {
+      for at, piece in comment.split('"').list() {
+        if at % 2 == 1 { output.add("{piece}\n") }
+      }
+    }
+  }
+
+  output
+}
+
+fn main() {
+  programs = examples(io.read_text("README.md"))
+  if programs.is_empty() { panic("README.md has examples") }
+  package = io.real_path(".")
+  io.with_temp_folder(folder => {
+    there = exec.Start { folder }
+    io.save("{folder}/package.stet", "stet 2\n")
+    _ = exec.output("stet add {exec.any_argument(package)} local/uncertain", there)
+    for at, program in programs {
+      io.save("{folder}/example.stet", program)
+      printed = exec.output("stet run example.stet", there)
+      if printed != promised_output(program) {
+        fail BadExample { number: at + 1, problem: "it printed {printed}" }
+      }
+    }
+  })
+}
