@@ -5,6 +5,8 @@
 import random
 import uncertain { Condition, NoKeyLeft, Outcome, Placeholder, UncertainMap }
 
+import ./following
+
 // Chooses one of a trial's keys, or one of the placeholders that have been made so far.
 type Pick = u16
 
@@ -498,6 +500,42 @@ test "a map and its copies each go their own way" (moves: List<Move>, pick: Pick
   }
 
   for at, edit branch in branches { branch.settle_all(pick +% Pick(at)) }
+}
+
+// With so few values, several writes often store the one that's tested for.
+type Value = Int where 0 <= it < 3
+
+fn trial_to_follow(steps: [Step], values: [Value; 5]) -> Trial<Text, Int> {
+  var trial = Trial<Text, Int> { keys: ["w", "x", "y", "z"], values: values.map(it => Int(it)) }
+  for step in pile + steps { trial.apply(step) }
+  trial
+}
+
+fn Trial.holds_value(self, world: [K], key: K, value: V) -> Bool {
+  @value_or_none(@model.outcome(world).get(key) else -1) == value
+}
+
+// Each world in which the test is true is allowed by one of the branches, and no other world is.
+fn Trial.expect_split(self, branches: [UncertainMap<K, V>], is_true: fn([K]) -> Bool) {
+  allowed = branches.flat_map(branch => {
+    Model { allowed: @placeholders.map(p => branch.possible_keys(p).keys()) }.worlds()
+  })
+
+  expect Set.of(allowed) == Set.of(@model.worlds().filter(world => is_true(world)))
+  expect Set.of(allowed).size == allowed.size
+}
+
+test "following a test of a key leaves just the worlds in which it's true" (
+  steps: List<Step>,
+  values: [Value; 5],
+  value: Value,
+) {
+  trial = trial_to_follow(steps, values)
+  var last_label = 0
+  for key in trial.keys {
+    branches = following.where_key_holds(trial.map, key, value, edit last_label)
+    trial.expect_split(branches, world => trial.holds_value(world, key, value))
+  }
 }
 
 // Generated lists of steps are short, so the large trials draw theirs from a seed.
