@@ -36,7 +36,7 @@ demo/main.stet is a longer example. Build it with `stet build demo/main.stet -o 
 | `narrow(placeholder, keys)` | Keeps only those of the placeholder's keys that are in the list. |
 | `rule_out(placeholder, key)` | Says that it isn't this key. |
 | `settle(placeholder, key)` | Says that it is this key. |
-| `assume(key, condition)` | Says that a condition from a read of this key holds. |
+| `assume(key, condition)` | Says that a condition from a read of this key holds. It stands for one write, and not for its value. |
 | `possible_keys(placeholder)`, `settled_key(placeholder)` | Give the keys that it may still be, and its key if only one is left. |
 | `keys()` | Gives the keys that might hold a value. |
 | `to_map()` | Gives the contents as an ordinary Map, or none while a write to an unknown key is being kept. |
@@ -91,7 +91,9 @@ There's one outcome for each write that the key might hold, however many keys it
 A condition is of the kind that `read` gives, and never names the placeholder that was read through. So it has no hit if the write went through that one, through a settled one, or to a known key.
 
 ## Assuming a condition
-When an analyzer enters `if (x == 2)`, or a clerk hears that 2 is right, give that possibility's condition back to the map. `assume` settles its hit to the key, if it has one, and then rules the key out for each of its misses.
+When you learn which write a key holds, give that possibility's condition back to the map. `assume` settles its hit to the key, if it has one, and then rules the key out for each of its misses.
+
+**A condition stands for one write, and not for its value.** Values are never compared, so a read lists 2 twice if two writes stored it. Assuming one of those loses the cases where the other is the key's last write, and assuming both is refused. If all that you know is the value, as in `if (x == 2)`, follow the test as shown below.
 
 ```stet
 import local/uncertain { UncertainMap }
@@ -115,6 +117,48 @@ fn main() {
 - The condition may come from an earlier read, or from a copy of the map. It speaks only of placeholders, so writes that were made since still count, and the key may hold one of those.
 - A step that says what's already known does nothing, and so does assuming "always". If any step would leave a placeholder with no key, the call fails with `NoKeyLeft` and takes none of them.
 - An outcome's `condition(key)` works too. It doesn't name the placeholder that was read through, so call `settle` as well if that one is the key.
+
+### Following `if (x == 2)`
+Make one copy of the map for each possibility with that value, and assume its condition there. Between them, the copies allow just the choices of keys under which the test is true, so go on with them all. If there are none, the branch can't happen. For the `else` branch, do the same with the other possibilities, including one with no value.
+
+```stet
+import local/uncertain { UncertainMap }
+
+type Variables = UncertainMap<Text, Int>
+
+// Each copy gets a label of its own, as "Branching and going back" explains.
+fn where_key_holds(
+  map: Variables,
+  key: Text,
+  value: Int,
+  edit last_label: Int,
+) -> List<Variables> {
+  var branches = List<Variables>()
+  for possibility in map.read(key) {
+    if possibility.value != value { continue }
+    var branch = copy map
+    last_label += 1
+    branch.set_label(last_label)
+    branch.assume(key, possibility.condition)
+    branches.push(branch)
+  }
+
+  branches
+}
+
+fn main() {
+  var variables = Variables.new(), last_label = 0
+  variables.put("x", 2)
+  variables.write(variables.placeholder(["x", "y"]), 2)
+
+  // Prints "x=2", and then "x=2 y=2".
+  for branch in where_key_holds(variables, "x", 2, edit last_label) {
+    if branch.to_map() is some(contents) {
+      Console.print(contents.map((key, value) => "{key}={value}").sorted().join(" "))
+    }
+  }
+}
+```
 
 ## Branching and going back
 A placeholder keeps the `label` that its map had when it was made, and two are equal exactly when their numbers and their labels both are. So one that was made before a copy works on both sides, whatever their labels become.
@@ -209,5 +253,6 @@ A call that takes a placeholder, other than `owns`, panics if the map doesn't ow
 - **Whole families of maps.** The proofs are about one or two maps at a time. tests/branches.tests copies, replaces and labels maps at random, and offers every placeholder to every map. So long as no two make placeholders under the same label, each has to accept just those that it made or inherited, and panic at the rest.
 - **Freeing.** tests/freeing.tests checks that a value is dropped in the very call after which no read could return it, with values that can't be copied.
 - **Costs.** tests/costs.tests counts each call's steps and allocated bytes at two sizes, and fails if they grow much faster than Costs says, if a contending placeholder allocates over 1,000 bytes, or if an outcome's value is copied twice. tests/room.tests compares a copy of a narrowed map with a copy of one that knew its keys from the start. test/scale.stet runs a million, or 200,000 for `read_through` and `assume`, and fails at about twenty times the usual CPU time. The 600 MB was measured by hand.
+- **Following a test.** tests/model.tests runs the code that's shown above on drawn maps. Each choice of keys under which the test is true has to be allowed by exactly one of the copies, and no other choice by any.
 - **This page's examples.** test/readme.stet runs each in a program that has added the package, and fails if it doesn't print what its comments say.
 - **The wording** of conditions and of `NoKeyLeft` has example tests.

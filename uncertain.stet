@@ -248,6 +248,8 @@ pub fn UncertainMap.rule_out(edit self, placeholder: Placeholder, key: K) fails 
 
 // Says that a condition from a read of this key holds: its hit is the key, and its misses aren't.
 // If that would leave one of them with no key, it fails and changes nothing.
+//
+// A condition stands for one write, and not for its value, which other writes may have stored too.
 pub fn UncertainMap.assume(edit self, key: K, condition: Condition) fails NoKeyLeft {
   require if condition.hit() is some(hit) { @owns(hit) } else { true }
   require condition.misses().all(miss => @owns(miss))

@@ -5,6 +5,7 @@ import exec
 import io
 
 data BadExample { number: Int, problem: Text }
+data NotShown { function: Text }
 
 fn examples(readme: Str) -> List<Text> {
   readme.split_text("```stet\n").list()[1..].map(rest => copy rest.cut_text("```").0)
@@ -28,8 +29,18 @@ fn promised_output(example: Str) -> Text {
   output
 }
 
+// The tests of README.md's advice are only worth something if they run the code that it shows.
+fn check_advice_is_as_tested(readme: Str) {
+  for rest in io.read_text("tests/following.tests").split_text("\npub ").list()[1..] {
+    function = rest.cut_text("\n}\n").0
+    if not readme.contains("\n{function}\n}\n") { fail NotShown { function } }
+  }
+}
+
 fn main() {
-  programs = examples(io.read_text("README.md"))
+  readme = io.read_text("README.md")
+  check_advice_is_as_tested(readme)
+  programs = examples(readme)
   if programs.is_empty() { panic("README.md has examples") }
   package = io.real_path(".")
   io.with_temp_folder(folder => {

@@ -1,23 +1,27 @@
-// README.md's advice for following a test into its branch.
+// README.md's advice for following a test into its branch. test/readme.stet checks that it gives
+// each `pub` function here word for word, and tests/model.tests tries them on drawn maps.
 
 import uncertain { UncertainMap }
 
 type Variables = UncertainMap<Text, Int>
 
-// "Give that possibility's condition back to the map."
 pub fn where_key_holds(
   map: Variables,
   key: Text,
   value: Int,
   edit last_label: Int,
 ) -> List<Variables> {
-  possibilities = map.read(key)
-  possibility = possibilities.first_where(it => it.value == value) else return []
-  var branch = copy map
-  last_label += 1
-  branch.set_label(last_label)
-  branch.assume(key, possibility.condition)
-  [branch]
+  var branches = List<Variables>()
+  for possibility in map.read(key) {
+    if possibility.value != value { continue }
+    var branch = copy map
+    last_label += 1
+    branch.set_label(last_label)
+    branch.assume(key, possibility.condition)
+    branches.push(branch)
+  }
+
+  branches
 }
 
 fn contents(pairs: List<(Text, Int)>) -> Map<Text, Int>? { Map.of_pairs(pairs) }
@@ -28,4 +32,5 @@ test "following `x == 2` gives a copy for each write of a 2" {
   map.write(map.placeholder(["x", "y"]), 2)
   branches = where_key_holds(map, "x", 2, edit last_label)
   expect branches.map(it => it.to_map()) == [contents([("x", 2)]), contents([("x", 2), ("y", 2)])]
+  expect branches.map(it => it.label) == [1, 2] and last_label == 2
 }
