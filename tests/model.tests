@@ -538,6 +538,19 @@ test "following a test of a key leaves just the worlds in which it's true" (
   }
 }
 
+test "following a test through a placeholder leaves just the worlds in which it's true" (
+  steps: List<Step>,
+  values: [Value; 5],
+  value: Value,
+) {
+  trial = trial_to_follow(steps, values)
+  var last_label = 0
+  for p in trial.placeholders {
+    branches = following.where_pointee_holds(trial.map, p, value, edit last_label)
+    trial.expect_split(branches, world => trial.holds_value(world, world[p.number], value))
+  }
+}
+
 // Generated lists of steps are short, so the large trials draw theirs from a seed.
 
 fn any_pick(edit rng: random.Rng) -> Pick { Pick(rng.below(1 << 16)) }
