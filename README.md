@@ -116,7 +116,7 @@ fn main() {
 - Pass the key that was read. A condition doesn't record it, so another key would be taken at its word.
 - The condition may come from an earlier read, or from a copy of the map. It speaks only of placeholders, so writes that were made since still count, and the key may hold one of those.
 - A step that says what's already known does nothing, and so does assuming "always". If any step would leave a placeholder with no key, the call fails with `NoKeyLeft` and takes none of them.
-- An outcome's `condition(key)` works too. It doesn't name the placeholder that was read through, so call `settle` as well if that one is the key.
+- **An outcome's `condition(key)` is safe to assume only where the placeholder that was read through is that key,** so `settle` it to that key first. The condition doesn't name that placeholder, and would otherwise narrow the others in the cases where it's some other key too.
 
 ### Following `if (x == 2)`
 Make one copy of the map for each possibility with that value, and assume its condition there. Between them, the copies allow just the choices of keys under which the test is true, so go on with them all. If there are none, the branch can't happen. For the `else` branch, do the same with the other possibilities, including one with no value.
@@ -157,6 +157,56 @@ fn main() {
       Console.print(contents.map((key, value) => "{key}={value}").sorted().join(" "))
     }
   }
+}
+```
+
+### Following `if (*p == 2)`
+Make a copy for each key of each outcome with that value. In it, settle the placeholder to that key, and assume the outcome's condition for that key. Again the copies between them allow just the choices under which the test is true. Below, assuming the 2's condition for y in the map itself would settle q to z, although p = x with q = y gives 2 as well.
+
+```stet
+import local/uncertain { Placeholder, UncertainMap }
+
+type Variables = UncertainMap<Text, Int>
+
+fn where_pointee_holds(
+  map: Variables,
+  pointer: Placeholder,
+  value: Int,
+  edit last_label: Int,
+) -> List<Variables> {
+  var branches = List<Variables>()
+  for outcome in map.read_through(pointer) {
+    if outcome.value != value { continue }
+    for key in outcome.keys() {
+      condition = outcome.condition(key) else panic("each of its keys has a condition")
+      var branch = copy map
+      last_label += 1
+      branch.set_label(last_label)
+      branch.settle(pointer, key)
+      branch.assume(key, condition)
+      branches.push(branch)
+    }
+  }
+
+  branches
+}
+
+fn keys_of(map: Variables, placeholder: Placeholder) -> Text {
+  map.possible_keys(placeholder).keys().sorted().join(" or ")
+}
+
+fn main() {
+  var variables = Variables.new(), last_label = 0
+  variables.put("x", 1)
+  p = variables.placeholder(["x", "y"])
+  q = variables.placeholder(["y", "z"])
+  variables.write(p, 2)
+  variables.write(q, 3)
+
+  // Prints "p is x, and q is y or z", and then "p is y, and q is z".
+  branches = where_pointee_holds(variables, p, 2, edit last_label)
+  lines = branches.map(branch => "p is {keys_of(branch, p)}, and q is {keys_of(branch, q)}")
+  for line in lines.sorted() { Console.print(line) }
 }
 ```
 
@@ -253,6 +303,6 @@ A call that takes a placeholder, other than `owns`, panics if the map doesn't ow
 - **Whole families of maps.** The proofs are about one or two maps at a time. tests/branches.tests copies, replaces and labels maps at random, and offers every placeholder to every map. So long as no two make placeholders under the same label, each has to accept just those that it made or inherited, and panic at the rest.
 - **Freeing.** tests/freeing.tests checks that a value is dropped in the very call after which no read could return it, with values that can't be copied.
 - **Costs.** tests/costs.tests counts each call's steps and allocated bytes at two sizes, and fails if they grow much faster than Costs says, if a contending placeholder allocates over 1,000 bytes, or if an outcome's value is copied twice. tests/room.tests compares a copy of a narrowed map with a copy of one that knew its keys from the start. test/scale.stet runs a million, or 200,000 for `read_through` and `assume`, and fails at about twenty times the usual CPU time. The 600 MB was measured by hand.
-- **Following a test.** tests/model.tests runs the code that's shown above on drawn maps. Each choice of keys under which the test is true has to be allowed by exactly one of the copies, and no other choice by any.
+- **Following a test.** tests/model.tests runs both of the functions that are shown above on drawn maps. Each choice of keys under which the test is true has to be allowed by exactly one of the copies, and no other choice by any.
 - **This page's examples.** test/readme.stet runs each in a program that has added the package, and fails if it doesn't print what its comments say.
 - **The wording** of conditions and of `NoKeyLeft` has example tests.

@@ -33,7 +33,8 @@ pub fn Outcome.keys(self) -> Set<K> {
 }
 
 // What the other placeholders have to be, supposing that the one that was read through is this key.
-// It's none if that isn't one of the outcome's keys.
+// So it's only safe to assume in a map where that one is settled to this key. It's none if that
+// isn't one of the outcome's keys.
 pub fn Outcome.condition(self, key: K) -> Condition? { @conditions.get(key) }
 
 // Whether the outcome holds, given a way to look up each placeholder's key.

@@ -24,7 +24,6 @@ pub fn where_key_holds(
   branches
 }
 
-// "An outcome's `condition(key)` works too."
 pub fn where_pointee_holds(
   map: Variables,
   pointer: Placeholder,
@@ -34,14 +33,15 @@ pub fn where_pointee_holds(
   var branches = List<Variables>()
   for outcome in map.read_through(pointer) {
     if outcome.value != value { continue }
-    var branch = copy map
-    last_label += 1
-    branch.set_label(last_label)
     for key in outcome.keys() {
-      if outcome.condition(key) is some(condition) { branch.assume(key, condition) }
+      condition = outcome.condition(key) else panic("each of its keys has a condition")
+      var branch = copy map
+      last_label += 1
+      branch.set_label(last_label)
+      branch.settle(pointer, key)
+      branch.assume(key, condition)
+      branches.push(branch)
     }
-
-    branches.push(branch)
   }
 
   branches
