@@ -158,3 +158,41 @@ test "it's a mistake even if one of the map's own placeholders would have the co
   map.settle(p, each("x", "y"))
   expect_panic(map, "x", other.read("x")[each(1, 2)].condition)
 }
+
+// x may hold 2 or 1.
+fn one_contender() -> Variables {
+  var map = Variables.new()
+  map.put("x", 1)
+  map.write(map.placeholder(["x", "y"]), 2)
+  map
+}
+
+test "a read's condition can't be assumed for another key, even one where it would be refused" {
+  var map = one_contender()
+  answer = map.read("x")
+  expect_panic(map, each("y", "w"), answer[each(0, 1)].condition)
+  map.assume("x", answer[0].condition)
+  expect map.to_map() == Map<Text, Int>.of_pairs([("x", 2)])
+}
+
+test "an outcome's condition can't be assumed for its other key, even if it's \"always\"" {
+  var map = Variables.new()
+  map.put("x", 1)
+  p = map.placeholder(["x", "y"])
+  map.write(p, 2)
+  map.write(map.placeholder(["y", "z"]), 3)
+  (asked_for, passed, words) = each(("y", "x", "if #1 isn't the key"), ("x", "y", "always"))
+  condition = map.read_through(p)[1].condition(asked_for) else panic("the 2 may be under both")
+  expect "{condition}" == words
+  expect_panic(map, passed, condition)
+}
+
+test "a copy takes the condition with any key that equals the one that was read" {
+  map = one_contender()
+  condition = condition_of(map, "x", 2)
+  var other = copy map
+  other.set_label(1)
+  other.put("y", 7)
+  other.assume("X".lower_ascii(), condition)
+  expect other.to_map() == Map<Text, Int>.of_pairs([("x", 2), ("y", 7)])
+}
