@@ -3,6 +3,8 @@
 // Where there are too many worlds, it searches back through the writes instead.
 
 import random
+import sim
+import tasks
 import uncertain { Condition, NoKeyLeft, Outcome, Placeholder, UncertainMap }
 
 import ./following
@@ -442,6 +444,35 @@ test "it agrees when a condition is assumed after the map has changed" (
   note: Step = each(:note_read(key, pick), :note_read_through(key, pick))
   steps = [note] + since[..] + [:assume_noted(0)]
   Trial { keys: four_keys, values: distinct_values(steps) }.play(pile + steps, pick)
+}
+
+fn Trial.assuming_panics(self, key: K, condition: Condition) -> Bool {
+  tasks.isolated(() => {
+    var mine = copy @map
+    mine.assume(key, condition) catch _ {}
+  }) catch tasks.StopReport(report) {
+    expect report.reason is :panic
+    return true
+  }
+
+  false
+}
+
+test "a condition is taken for its own key and no other, whatever has happened since" (
+  before: List<Step>,
+  key: Pick,
+  pick: Pick,
+  since: List<Step>,
+) {
+  note: Step = each(:note_read(key, pick), :note_read_through(key, pick))
+  var trial = Trial<Text, Int> { keys: ["", "x", "X", "xy"], values: [0] }
+  for step in pile + before + [note] { trial.apply(step) }
+  (own_key, condition) = copy trial.noted[trial.noted.size - 1]
+  for step in since { trial.apply(step) }
+  sim.allow_panics(trial.keys.size - 1)
+  for passed in trial.keys {
+    expect trial.assuming_panics(passed, condition) == (passed != own_key)
+  }
 }
 
 test "it agrees when writes store equal values" (steps: List<Step>, pick: Pick, values: [Bool; 5]) {
