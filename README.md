@@ -44,9 +44,9 @@ demo/main.stet is a longer example. Build it with `stet build demo/main.stet -o 
 | `label`, `set_label(label)` | Give and set the map's label, which is any Int, and 0 at first. |
 | `owns(placeholder)` | Says whether the placeholder equals one that the map made, or inherited by being copied. |
 
-A call that would leave a placeholder with no key fails with `NoKeyLeft`, and changes nothing. Every call that takes a placeholder, but `owns`, panics if the map doesn't own it, and so does `assume` for each one that its condition names.
+A call that would leave a placeholder with no key fails with `NoKeyLeft`, and changes nothing. Every call that takes a placeholder, but `owns`, panics if the map doesn't own it, and so does `assume` for each one that its condition names. `assume` also panics if it isn't given the condition's own key.
 
-Each possibility from `read` has a `value`, which is none if nothing would have been written to the key, and a `condition`. A condition's `hit()` is the placeholder that has to be the key, if there is one, and its `misses()` are those that have to be some other key. `holds(is_the_key)` evaluates it. A placeholder's `number` counts from 0, so a list can hold your own names for them.
+Each possibility from `read` has a `value`, which is none if nothing would have been written to the key, and a `condition`. Their types are `Possibility<K, V>` and `Condition<K>`. A condition's `key()` is the key that was read, its `hit()` is the placeholder that has to be the key, if there is one, and its `misses()` are those that have to be some other key. `holds(is_the_key)` evaluates it. A placeholder's `number` counts from 0, so a list can hold your own names for them.
 
 ## Reading through a placeholder
 For a load such as `z = *p`, use `read_through`. Reading each of the placeholder's keys and joining the answers would offer values that can't happen, such as the 1 and the 5 below.
@@ -113,7 +113,7 @@ fn main() {
 }
 ```
 
-- Pass the key that was read. A condition doesn't record it, so another key would be taken at its word.
+- Pass the key that was read, or that the outcome's condition was asked for. Any other key panics, even if the condition is "always" or would have been refused.
 - The condition may come from an earlier read, or from a copy of the map. It speaks only of placeholders, so writes that were made since still count, and the key may hold one of those.
 - A step that says what's already known does nothing, and so does assuming "always". If any step would leave a placeholder with no key, the call fails with `NoKeyLeft` and takes none of them.
 - **An outcome's `condition(key)` is safe to assume only where the placeholder that was read through is that key,** so `settle` it to that key first. The condition doesn't name that placeholder, and would otherwise narrow the others in the cases where it's some other key too.
@@ -244,7 +244,7 @@ fn main() {
 ```
 
 ## Costs
-No call but `keys` and `to_map` looks at the whole map. `write`, `narrow` and `settle` take a step for each of the placeholder's keys, `placeholder` and `narrow` one for each key in their list, `read` one for each possibility, and `put` and `rule_out` just one. A call also takes a step for each older write that it hides, and a step may search the writes to one key. These are averages, since a table sometimes has to grow. `set_label` and `owns` take constant time. `read` and `to_map` copy the values that they return. Calling `holds` on all of a read's conditions takes a step or two for each, but listing or printing them all is quadratic, since each names the placeholders before it. A million placeholders that contend for one key are made, written, read and settled in about a second, and take about 600 MB (test/scale.stet).
+No call but `keys` and `to_map` looks at the whole map. `write`, `narrow` and `settle` take a step for each of the placeholder's keys, `placeholder` and `narrow` one for each key in their list, `read` one for each possibility, and `put` and `rule_out` just one. A call also takes a step for each older write that it hides, and a step may search the writes to one key. These are averages, since a table sometimes has to grow. `set_label` and `owns` take constant time. `read` and `to_map` copy the values that they return, and a read's conditions share one copy of the key. Calling `holds` on all of a read's conditions takes a step or two for each, but listing or printing them all is quadratic, since each names the placeholders before it. A million placeholders that contend for one key are made, written, read and settled in about a second, and take about 600 MB (test/scale.stet).
 
 `read_through` takes a step for each of the placeholder's keys and for each condition that it returns, and then sorts the outcomes. It doesn't look at the writes that the placeholder's own write hides, and it copies each outcome's value once. Calling `holds` on all of an answer's outcomes takes time in proportion to its conditions, and an outcome's `keys` takes a step for each. Storing and loading through each of 200,000 placeholders, and then reading all of those writes through one more, takes about a quarter of a second (test/scale.stet).
 
@@ -258,7 +258,7 @@ These hold after any sequence of calls with the map's own placeholders. A *choic
 **Reading a key**
 - Under every choice, exactly one possibility's condition holds, and it has the true value. So the true value is always among those returned.
 - Every possibility can really happen. They come newest write first, and no write comes twice.
-- A condition names only the map's own placeholders, and only those that may or may not be the key.
+- A condition's `key()` is the key that was read. It names only the map's own placeholders, and only those that may or may not be that key.
 - Only the last possibility has no hit. Each one's misses are the hits of those before it.
 
 **Reading through a placeholder**
@@ -266,7 +266,7 @@ These hold after any sequence of calls with the map's own placeholders. A *choic
 - Every outcome has at least one key, and can really happen under each of them.
 - An outcome holds just when its write is the last to the placeholder's key. The outcome with no value holds just when nothing was written there.
 - Outcomes come newest write first, with that one last, and no write comes twice.
-- An outcome's condition for a key names only the map's other placeholders, and only those that may or may not be that key.
+- An outcome's condition for a key has that `key()`. It names only the map's other placeholders, and only those that may or may not be that key.
 
 **Narrowing,** by `narrow`, `settle`, `rule_out` or `assume`
 - It never adds a value to any read, an outcome to any read through a placeholder, or a key to an outcome.
@@ -292,13 +292,13 @@ The `holds` of a condition or an outcome, and an outcome's `keys`, are proved to
 - They cover three kinds of map: from Int to Int, from Text to Text, and from a record with two fields to a list of Text (proved.stet). Other types run the same code.
 - They trust Stet's own libraries, parts of which aren't proved.
 - They're about calls that return, and say nothing about time or memory.
-- They can't know what you meant. Another map's placeholder counts as this map's own if it has the same number and label as one, and `assume` applies a condition to whichever key you pass.
+- They can't know what you meant. Another map's placeholder counts as this map's own if it has the same number and label as one, and `assume` can't tell whether you've settled the placeholder that an outcome was read through.
 
 ## What's checked at run time
-A call that takes a placeholder, other than `owns`, panics if the map doesn't own it. `assume` checks all of its condition's placeholders before it changes or refuses anything. The count of writes panics if it passes 63 bits.
+A call that takes a placeholder, other than `owns`, panics if the map doesn't own it. `assume` panics unless it's given its condition's `key()`, and checks that and all of the condition's placeholders before it changes or refuses anything. The count of writes panics if it passes 63 bits.
 
 ## What's only tested
-- **Other types, and copies.** tests/model.tests compares every call with a model that keeps every write and tries every choice of keys. It has equal values, Text and record keys, values that own memory, labels that change, conditions that have gone stale, and maps that go on changing beside their copies. With over a thousand writes to one key, or placeholders with dozens of keys, the model searches back through its writes instead.
+- **Other types, and copies.** tests/model.tests compares every call with a model that keeps every write and tries every choice of keys. It has equal values, Text and record keys, values that own memory, labels that change, conditions that have gone stale or are given the wrong key, and maps that go on changing beside their copies. With over a thousand writes to one key, or placeholders with dozens of keys, the model searches back through its writes instead.
 - **The form of an outcome's conditions.** What they mean is proved. That their misses come newest first and once each, and that through a settled placeholder they're the ones that `read` gives, is only tested (tests/model.tests and tests/read_through.tests).
 - **Whole families of maps.** The proofs are about one or two maps at a time. tests/branches.tests copies, replaces and labels maps at random, and offers every placeholder to every map. So long as no two make placeholders under the same label, each has to accept just those that it made or inherited, and panic at the rest.
 - **Freeing.** tests/freeing.tests checks that a value is dropped in the very call after which no read could return it, with values that can't be copied.

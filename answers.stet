@@ -19,16 +19,18 @@ internal fn Placeholder.new(number: Size, label: Int) -> Placeholder {
 internal type Number = Size
 
 // One thing that a key might hold. The value is none if nothing would have been written there.
-pub data Possibility<V: Owned> { value: V?, condition: Condition }
+pub data Possibility<K: Key + Copy + Owned, V: Owned> { value: V?, condition: Condition<K> }
+
+// A key that was read, and all the placeholders whose writes it might hold, newest first.
+type Contest<K: Key + Copy + Owned> { key: K, contenders: List<Placeholder> }
 
 // Says which placeholders have to be the key that was read, and which have to be some other key.
 //
-// The contenders are all those whose writes the key might hold, newest first. The write at
-// `position` wins if it hit the key and all the newer ones missed. One read's conditions share the
-// list, since a copy for each would take quadratic space.
-pub type Condition { contenders: Frozen<List<Placeholder>>, position: Size }
-  where position <= contenders.size
-  claim has_no_repeats(@contenders)
+// The write at `position` wins if it hit the key and all the newer ones missed. One read's
+// conditions share the contest, since a copy for each would take quadratic space.
+pub type Condition<K: Key + Copy + Owned> { contest: Frozen<Contest<K>>, position: Size }
+  where position <= contest.contenders.size
+  claim has_no_repeats(@contest.contenders)
 
 internal spec fn has_no_repeats(placeholders: [Placeholder]) -> Bool {
   every i, p in placeholders {
@@ -36,12 +38,15 @@ internal spec fn has_no_repeats(placeholders: [Placeholder]) -> Bool {
   }
 }
 
+// The key that was read, or that an outcome was asked about. `assume` takes no other.
+pub fn Condition.key(self) -> read K { @contest.key }
+
 // The placeholder that has to be the key. It's none for the last possibility of a read, which is
 // what the key holds if every uncertain write missed it.
-pub fn Condition.hit(self) -> Placeholder? { @contenders.get(@position) }
+pub fn Condition.hit(self) -> Placeholder? { @contest.contenders.get(@position) }
 
 // The placeholders that have to be some other key, starting with the one that wrote last.
-pub fn Condition.misses(self) -> [Placeholder] { @contenders[..@position] }
+pub fn Condition.misses(self) -> [Placeholder] { @contest.contenders[..@position] }
 
 // Whether the condition holds, given a test of whether a placeholder is the key that was read.
 pub fn Condition.holds(self, is_the_key: fn(Placeholder) -> Bool) -> Bool {
@@ -57,7 +62,7 @@ pub fn Condition.holds(self, is_the_key: fn(Placeholder) -> Bool) -> Bool {
 }
 
 // Puts the condition in words, as in "if #0 is the key and #2 isn't".
-Condition is Shown {
+Condition<K: Key + Copy + Owned> is Shown {
   fn text(self) -> Text {
     var parts = List<Text>()
     if @hit() is some(hit) { parts.push("{hit} is the key") }
@@ -71,24 +76,26 @@ Condition is Shown {
 
 // Pairs each value with its condition. There's a value for each contender, and then one more for
 // when they all miss.
-internal fn possibilities<V: Owned>(
+internal fn possibilities<K: Key + Copy + Owned, V: Owned>(
+  key: K,
   take contenders: List<Placeholder>,
   take values: List<V?>,
-) -> List<Possibility<V>> {
+) -> List<Possibility<K, V>> {
   require values.size == contenders.size + 1
   proved require has_no_repeats(contenders)
 
   claim result.size == old values.size
   claim every i, possibility in result {
     identical(possibility.value, (old values)[i])
+      and possibility.condition.key() == key
       and possibility.condition.hit() == (old contenders).get(i)
       and possibility.condition.misses() == (old contenders)[..i]
   }
 
-  shared_contenders = Frozen.of(contenders)
-  var found = List<Possibility<V>>()
+  contest = Frozen.of(Contest { key, contenders })
+  var found = List<Possibility<K, V>>()
   for position, value in take values {
-    condition = Condition { contenders: shared_contenders, position }
+    condition = Condition { contest, position }
     found.push(Possibility { value, condition })
   }
 

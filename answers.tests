@@ -1,6 +1,7 @@
 // Three uncertain writes, of which #2's is the newest, to a key that held nothing.
-fn three_contenders() -> List<Possibility<Int>> {
-  possibilities([2, 0, 1].map(number => Placeholder { number, label: 0 }), [30, 20, 10, none])
+fn three_contenders() -> List<Possibility<Text, Int>> {
+  contenders: List<Placeholder> = [2, 0, 1].map(number => Placeholder { number, label: 0 })
+  possibilities("x", contenders, [30, 20, 10, none])
 }
 
 test "a write wins if it hit the key and the newer ones missed" {
@@ -13,7 +14,7 @@ test "a write wins if it hit the key and the newer ones missed" {
 }
 
 test "with no contenders, the one value always holds" {
-  condition = possibilities<Int>([], [7])[0].condition
+  condition = possibilities<Text, Int>("x", [], [7])[0].condition
   expect condition.hit() is none and condition.misses().is_empty()
   expect condition.holds(_ => true) and "{condition}" == "always"
 }
@@ -38,7 +39,7 @@ test "testing all of a read's conditions asks about each placeholder at most twi
   is_key: List<Bool>,
 ) {
   contenders = List.filled_by(is_key.size, number => Placeholder { number, label: 0 })
-  answer = possibilities(contenders, List.filled_by(is_key.size + 1, position => some(position)))
+  answer = possibilities(0, contenders, List.filled_by(is_key.size + 1, position => some(position)))
   var times_asked = List.filled(is_key.size, 0)
   holding = answer.filter(it => it.condition.holds(p => {
     times_asked[p.number] += 1

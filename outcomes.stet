@@ -13,14 +13,14 @@ pub type Outcome<K: Key + Copy + Owned, V: Owned> {
 
   // The placeholder that was read through.
   internal readonly through: Placeholder,
-  internal readonly conditions: Map<K, Condition>,
+  internal readonly conditions: Map<K, Condition<K>>,
 }
 
 internal fn Outcome.new(
   take value: V?,
   time: Int,
   through: Placeholder,
-  take conditions: Map<K, Condition>,
+  take conditions: Map<K, Condition<K>>,
 ) -> Outcome<K, V> {
   Outcome { value, time, through, conditions }
 }
@@ -35,7 +35,7 @@ pub fn Outcome.keys(self) -> Set<K> {
 // What the other placeholders have to be, supposing that the one that was read through is this key.
 // So it's only safe to assume in a map where that one is settled to this key. It's none if that
 // isn't one of the outcome's keys.
-pub fn Outcome.condition(self, key: K) -> Condition? { @conditions.get(key) }
+pub fn Outcome.condition(self, key: K) -> Condition<K>? { @conditions.get(key) }
 
 // Whether the outcome holds, given a way to look up each placeholder's key.
 pub fn Outcome.holds(self, key_of: fn(Placeholder) -> K) -> Bool {

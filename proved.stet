@@ -7,7 +7,7 @@ type Narrowing<K: Key + Copy + Owned> =
   | narrow(List<K>)
   | settle(K)
   | rule_out(K)
-  | assume(K, Condition)
+  | assume(K, Condition<K>)
 
 fn Narrowing.apply<K: Key + Copy + Owned, V: Owned>(
   self,

@@ -14,8 +14,8 @@ import ./room
 import ./writes { Writes }
 
 pub type Placeholder = answers.Placeholder
-pub type Possibility<V: Owned> = answers.Possibility<V>
-pub type Condition = answers.Condition
+pub type Possibility<K: Key + Copy + Owned, V: Owned> = answers.Possibility<K, V>
+pub type Condition<K: Key + Copy + Owned> = answers.Condition<K>
 pub type Outcome<K: Key + Copy + Owned, V: Owned> = outcomes.Outcome<K, V>
 
 pub type UncertainMap<K: Key + Copy + Owned, V: Owned> {
@@ -247,10 +247,12 @@ pub fn UncertainMap.rule_out(edit self, placeholder: Placeholder, key: K) fails 
 }
 
 // Says that a condition from a read of this key holds: its hit is the key, and its misses aren't.
-// If that would leave one of them with no key, it fails and changes nothing.
+// If that would leave one of them with no key, it fails and changes nothing. It panics if the
+// condition is about another key.
 //
 // A condition stands for one write, and not for its value, which other writes may have stored too.
-pub fn UncertainMap.assume(edit self, key: K, condition: Condition) fails NoKeyLeft {
+pub fn UncertainMap.assume(edit self, key: K, condition: Condition<K>) fails NoKeyLeft {
+  require condition.key() == key
   require if condition.hit() is some(hit) { @owns(hit) } else { true }
   require condition.misses().all(miss => @owns(miss))
 
@@ -294,7 +296,7 @@ pub fn UncertainMap.assume(edit self, key: K, condition: Condition) fails NoKeyL
 pub fn UncertainMap.read<K: Key + Copy + Owned, V: Owned + Copy>(
   self,
   key: K,
-) -> List<Possibility<V>> {
+) -> List<Possibility<K, V>> {
   claim every world: List<K> {
     if @allows(world) {
       picks_out(result, key, world, ordinary_map(@history, world).get(key))
@@ -320,6 +322,9 @@ pub fn UncertainMap.read<K: Key + Copy + Owned, V: Owned + Copy>(
   } by {
     earlier_possibility_is_newer(self, key, result, j, i)
   }
+
+  // Each condition belongs to this key, so `assume` takes it for no other.
+  claim every possibility in result { possibility.condition.key() == key }
 
   // A condition asks only about the map's own placeholders that may be this key, and may be
   // another.
@@ -377,11 +382,12 @@ pub fn UncertainMap.read_through<K: Key + Copy + Owned, V: Owned + Copy>(
     every j in 0..i { result[j].time > outcome.time }
   }
 
-  // A condition asks only about the map's other placeholders that may be its key, and may be
-  // another.
+  // A condition belongs to the key that it's listed under. It asks only about the map's other
+  // placeholders that may be that key, and may be another.
   claim every outcome in result {
     every key, condition in outcome.conditions {
-      (if condition.hit() is some(hit) { @is_rival(hit, placeholder, key) })
+      condition.key() == key
+        and (if condition.hit() is some(hit) { @is_rival(hit, placeholder, key) })
         and every miss in condition.misses() { @is_rival(miss, placeholder, key) }
     }
   } by {
@@ -477,8 +483,8 @@ spec fn UncertainMap.matters(self, time: Int) -> Bool {
 spec fn UncertainMap.stands_for_later_write(
   self,
   key: K,
-  newer: Condition,
-  older: Condition,
+  newer: Condition<K>,
+  older: Condition<K>,
 ) -> Bool {
   every one: List<K> {
     every other: List<K> {
@@ -492,14 +498,14 @@ spec fn UncertainMap.stands_for_later_write(
   }
 }
 
-spec fn holds_in<K: Key + Copy + Owned>(condition: Condition, key: K, world: [K]) -> Bool {
+spec fn holds_in<K: Key + Copy + Owned>(condition: Condition<K>, key: K, world: [K]) -> Bool {
   (if condition.hit() is some(hit) { world.get(hit.number) == key } else { true })
     and every miss in condition.misses() { world.get(miss.number) != key }
 }
 
 // Whether exactly one condition holds in a world, and it's the one for the true value.
 spec fn picks_out<K: Key + Copy + Owned, V: Owned>(
-  answer: [Possibility<V>],
+  answer: [Possibility<K, V>],
   key: K,
   world: [K],
   truth: V?,

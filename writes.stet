@@ -255,10 +255,11 @@ internal fn Writes.read<K: Key + Copy + Owned, V: Owned + Copy>(
   self,
   key: K,
   labels: [Int],
-) -> List<Possibility<V>> {
+) -> List<Possibility<K, V>> {
   proved require every p: Number { @write_at(p, key) is none or p < labels.size }
 
   claim @is_answer(key, result)
+  claim every possibility in result { possibility.condition.key() == key }
   claim every possibility in result {
     if possibility.condition.hit() is some(hit) { labels.get(hit.number) == hit.label }
   }
@@ -271,7 +272,7 @@ internal fn Writes.read<K: Key + Copy + Owned, V: Owned + Copy>(
   // A placeholder has one pending write, and the index lists each time once.
   prove every i, number in numbers { @time_of(number) == @index.times(key)[i] }
   prove answers.has_no_repeats(contenders)
-  answers.possibilities(contenders, values)
+  answers.possibilities(key, contenders, values)
 }
 
 // `keys` has the keys that the placeholder may be.
@@ -323,13 +324,13 @@ fn Writes.conditions_by_time(
   placeholder: Number,
   keys: Set<K>,
   labels: [Int],
-) -> Map<Int, Map<K, Condition>> {
+) -> Map<Int, Map<K, Condition<K>>> {
   proved require every p, _ in @pending { p < labels.size }
 
   claim every time, conditions in result { time >= -1 and not conditions.is_empty() }
   claim every key: K { @lists_key(placeholder, key, labels, keys.has(key), result) }
 
-  var by_time = Map<Int, Map<K, Condition>>()
+  var by_time = Map<Int, Map<K, Condition<K>>>()
   for key in keys {
     invariant every time, conditions in by_time { time >= -1 and not conditions.is_empty() }
     invariant every k: K {
@@ -365,7 +366,12 @@ fn Writes.conditions_by_time(
 
 // Reads a key, supposing that a placeholder is that key. It gives each write's time in place of its
 // value, so that a value that's under many keys isn't copied for each.
-fn Writes.read_times(self, placeholder: Number, key: K, labels: [Int]) -> List<Possibility<Int>> {
+fn Writes.read_times(
+  self,
+  placeholder: Number,
+  key: K,
+  labels: [Int],
+) -> List<Possibility<K, Int>> {
   proved require every p, _ in @pending { p < labels.size }
 
   claim every possibility in result {
@@ -384,7 +390,7 @@ fn Writes.read_times(self, placeholder: Number, key: K, labels: [Int]) -> List<P
   contenders = later.map(write => Placeholder.new(write.placeholder, labels[write.placeholder]))
   var times: List<Int?> = later.map(write => some(write.time))
   times.push(if sure < 0 { none } else { sure })
-  found = answers.possibilities(contenders, times)
+  found = answers.possibilities(key, contenders, times)
   prove every i, possibility in found {
     every p: Number {
       not @is_after(p, key, possibility.value else -1)
@@ -484,7 +490,7 @@ internal spec fn Writes.made_certain(
 }
 
 // Whether these are the pending writes that reach a key, newest first, and then its certain value.
-internal spec fn Writes.is_answer(self, key: K, answer: [Possibility<V>]) -> Bool {
+internal spec fn Writes.is_answer(self, key: K, answer: [Possibility<K, V>]) -> Bool {
   last = answer.last() else return false
   contenders = last.condition.misses()
   answer.size == contenders.size + 1
@@ -510,23 +516,24 @@ internal spec fn Writes.might_hold(self, placeholder: Number, key: K, time: Int)
   time == sure or (time > sure and @index.at(key, time) is not none)
 }
 
-// Whether a condition says that the write hit the key, unless that's sure, and that the later ones
-// missed it.
+// Whether a condition belongs to the key, and says that the write hit it, unless that's sure, and
+// that the later ones missed it.
 internal spec fn Writes.is_condition(
   self,
   placeholder: Number,
   key: K,
   time: Int,
   labels: [Int],
-  condition: Condition,
+  condition: Condition<K>,
 ) -> Bool {
   opaque
   sure = @sure_time(placeholder, key)
-  (if condition.hit() is some(hit) {
-    time > sure and @index.at(key, time) == hit.number and labels.get(hit.number) == hit.label
-  } else {
-    time == sure
-  })
+  condition.key() == key
+    and (if condition.hit() is some(hit) {
+      time > sure and @index.at(key, time) == hit.number and labels.get(hit.number) == hit.label
+    } else {
+      time == sure
+    })
     and (every miss in condition.misses() {
       @is_after(miss.number, key, time) and labels.get(miss.number) == miss.label
     })
@@ -540,10 +547,10 @@ internal spec fn Writes.is_after(self, placeholder: Number, key: K, time: Int) -
 }
 
 spec fn listed<K: Key + Copy + Owned>(
-  by_time: Map<Int, Map<K, Condition>>,
+  by_time: Map<Int, Map<K, Condition<K>>>,
   time: Int,
   key: K,
-) -> Condition? {
+) -> Condition<K>? {
   conditions = by_time.get(time) else return none
   conditions.get(key)
 }
@@ -555,7 +562,7 @@ spec fn Writes.lists_key(
   key: K,
   labels: [Int],
   is_listed: Bool,
-  by_time: Map<Int, Map<K, Condition>>,
+  by_time: Map<Int, Map<K, Condition<K>>>,
 ) -> Bool {
   every time: Int {
     if listed(by_time, time, key) is some(condition) {

@@ -6,7 +6,7 @@ import uncertain { Condition, UncertainMap }
 // The map numbers its placeholders from 0, so a list can name them.
 const slips: List<Text> = ["the blue slip", "the pink slip"]
 
-fn in_words(condition: Condition) -> Text {
+fn in_words(condition: Condition<Int>) -> Text {
   var parts = condition.misses().map(miss => "{slips[miss.number]} isn't theirs")
   if condition.hit() is some(hit) { parts.insert(0, "{slips[hit.number]} is theirs") }
   if parts.is_empty() { "for certain" } else { "if {parts.join(" and ")}" }

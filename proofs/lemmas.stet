@@ -33,7 +33,7 @@ proof fn last_write_is_kept<K: Key + Copy + Owned, V: Owned>(
 proof fn answer_is_true<K: Key + Copy + Owned, V: Owned>(
   map: UncertainMap<K, V>,
   key: K,
-  answer: [Possibility<V>],
+  answer: [Possibility<K, V>],
   world: [K],
 ) {
   require map.writes.is_answer(key, answer), map.allows(world)
@@ -61,7 +61,7 @@ proof fn answer_is_true<K: Key + Copy + Owned, V: Owned>(
 proof fn condition_picks_its_write<K: Key + Copy + Owned, V: Owned>(
   map: UncertainMap<K, V>,
   key: K,
-  answer: [Possibility<V>],
+  answer: [Possibility<K, V>],
   i: Int,
   world: [K],
 ) {
@@ -86,7 +86,7 @@ proof fn condition_picks_its_write<K: Key + Copy + Owned, V: Owned>(
 proof fn earlier_possibility_is_newer<K: Key + Copy + Owned, V: Owned>(
   map: UncertainMap<K, V>,
   key: K,
-  answer: [Possibility<V>],
+  answer: [Possibility<K, V>],
   j: Int,
   i: Int,
 ) {
@@ -138,8 +138,8 @@ spec fn world_where<K: Key + Copy + Owned, V: Owned>(
 proof fn possibility_can_happen<K: Key + Copy + Owned, V: Owned>(
   map: UncertainMap<K, V>,
   key: K,
-  answer: [Possibility<V>],
-  possibility: Possibility<V>,
+  answer: [Possibility<K, V>],
+  possibility: Possibility<K, V>,
 ) {
   require map.writes.is_answer(key, answer)
   require any each in answer { identical(each, possibility) }
@@ -323,7 +323,7 @@ proof fn kept_writes_are_counted_once<K: Key + Copy + Owned, V: Owned>(map: Unce
 proof fn condition_can_be_met<K: Key + Copy + Owned, V: Owned>(
   map: UncertainMap<K, V>,
   key: K,
-  condition: Condition,
+  condition: Condition<K>,
 ) {
   require if condition.hit() is some(hit) { map.owns(hit) }
   require every miss in condition.misses() { map.owns(miss) }
@@ -350,9 +350,9 @@ internal proof fn assumed_write_is_certain<K: Key + Copy + Owned, V: Owned>(
   wider: UncertainMap<K, V>,
   map: UncertainMap<K, V>,
   key: K,
-  before: [Possibility<V>],
+  before: [Possibility<K, V>],
   at: Int,
-  after: [Possibility<V>],
+  after: [Possibility<K, V>],
 ) {
   require wider.writes.is_answer(key, before), 0 <= at < before.size
   require map.writes.is_answer(key, after), identical(map.history, wider.history)

@@ -26,7 +26,7 @@ proof fn condition_means_last_write<K: Key + Copy + Owned, V: Owned>(
   p: Number,
   key: K,
   time: Int,
-  condition: Condition,
+  condition: Condition<K>,
   world: [K],
 ) {
   require map.allows(world), world.get(p) == key
@@ -158,6 +158,7 @@ proof fn condition_names_rivals<K: Key + Copy + Owned, V: Owned>(
 
   spec condition = outcome.conditions[key]
 
+  claim condition.key() == key
   claim if condition.hit() is some(hit) { map.is_rival(hit, placeholder, key) }
   claim every miss in condition.misses() { map.is_rival(miss, placeholder, key) }
 

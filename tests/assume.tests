@@ -14,7 +14,7 @@ fn keys_left(map: Variables, placeholders: [Placeholder]) -> List<Text> {
   placeholders.map(p => map.possible_keys(p).keys().sorted().join(" or "))
 }
 
-fn condition_of(map: Variables, key: Str, value: Int) -> Condition {
+fn condition_of(map: Variables, key: Str, value: Int) -> Condition<Text> {
   possibilities = map.read(key)
   found = possibilities.first_where(it => it.value == value) else panic("the key might hold it")
   found.condition
@@ -131,7 +131,7 @@ test "an outcome's condition leaves the placeholder that was read through as it 
   expect ["x", "y"].all(key => answer[0].condition(key).map(it => "{it}") == "always")
 }
 
-fn expect_panic(map: Variables, key: Text, condition: Condition) {
+fn expect_panic(map: Variables, key: Text, condition: Condition<Text>) {
   sim.allow_panics(1)
   expect tasks.isolated(() => {
     var mine = copy map

@@ -35,8 +35,8 @@ data Made {
   label: Int,
 
   // Each names this placeholder alone.
-  as_hit: Condition,
-  as_miss: Condition,
+  as_hit: Condition<Int>,
+  as_miss: Condition<Int>,
 }
 
 type Branch {

@@ -243,6 +243,15 @@ test "an outcome's value is copied once, however many keys it has" {
   expect value_size <= bytes < 2 * value_size
 }
 
+test "a read's conditions share one copy of its key" {
+  key_size = 100_000
+  key = "k".repeat(key_size)
+  var map = UncertainMap<Text, Int>.new()
+  for n in 0..20 { map.write(map.placeholder([key, "other"]), n) }
+  bytes = sim.bytes_allocated(() => { expect map.read(key).size == 21 })
+  expect bytes < 2 * key_size
+}
+
 type WideCall =
   | placeholder
   | write

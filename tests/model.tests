@@ -95,7 +95,7 @@ fn Model.keep(edit self, number: Int, should_keep: fn(K) -> Bool) -> Bool {
 
 // Takes the steps that a condition stands for. Returns false, and changes nothing, if one of them
 // would leave no key.
-fn Model.assume(edit self, key: K, condition: Condition) -> Bool {
+fn Model.assume(edit self, key: K, condition: Condition<K>) -> Bool {
   var tried = copy self
   if condition.hit() is some(hit) and not tried.keep(hit.number, k => k == key) { return false }
   for miss in condition.misses() {
@@ -114,7 +114,7 @@ type Trial<K: Key + Copy + Owned, V: Equal + Copy + Owned> {
   scale: Scale = :small,
   map: UncertainMap<K, V> = UncertainMap.new(),
   placeholders: List<Placeholder> = [],
-  noted: List<(K, Condition)> = [],
+  noted: List<(K, Condition<K>)> = [],
   model: Model<K> = Model {},
 }
 
@@ -220,7 +220,7 @@ fn Trial.apply(edit self, step: Step) {
 
 fn one_of<T: Copy>(items: [T], pick: Pick) -> T { items[Int(pick) % items.size] }
 
-fn Trial.assume(edit self, key: K, condition: Condition) {
+fn Trial.assume(edit self, key: K, condition: Condition<K>) {
   before = if @scale is :small { some(@model.worlds()) } else { none }
   is_accepted = @model.assume(key, condition)
   if is_accepted {
@@ -446,7 +446,7 @@ test "it agrees when a condition is assumed after the map has changed" (
   Trial { keys: four_keys, values: distinct_values(steps) }.play(pile + steps, pick)
 }
 
-fn Trial.assuming_panics(self, key: K, condition: Condition) -> Bool {
+fn Trial.assuming_panics(self, key: K, condition: Condition<K>) -> Bool {
   tasks.isolated(() => {
     var mine = copy @map
     mine.assume(key, condition) catch _ {}
