@@ -1,6 +1,8 @@
 // A map takes room for what it holds now, and not for what it once held.
 
+import runtime
 import sim
+import tasks
 import uncertain { Placeholder, UncertainMap }
 
 type Numbers = UncertainMap<Int, Int>
@@ -120,4 +122,38 @@ test "a map is about as small as if it had known the keys from the start" (
   twin = run.twin(steps)
   expect run.map.keys() == twin.keys() and run.map.write_count() == twin.write_count()
   expect bytes_to_copy(run.map) <= 2 * bytes_to_copy(twin)
+}
+
+// Runs `work` under a memory limit, since the runtime then counts each byte that's in use.
+fn counting_memory(work: concurrent fn()) {
+  tasks.isolated(tasks.Limits { memory: 1_000_000_000 }, () => work())
+}
+
+fn bytes_left() -> Int {
+  runtime.read(:memory_left) else panic("it's called by counting_memory")
+}
+
+// What the work allocated and didn't free, less what it freed.
+fn bytes_gained<E>(work: fn() fails E) -> Int fails E {
+  before = bytes_left()
+  work()
+  before - bytes_left()
+}
+
+fn bytes_after_settling(placeholder_count: Size, write_count: Size) -> Int {
+  var map = Numbers.new()
+  bytes = bytes_gained(() => {
+    placeholders = List.filled_by(placeholder_count, _ => map.placeholder([0, 1]))
+    for p in placeholders.last_items(write_count) { map.write(p, 7) }
+    for p in placeholders { map.settle(p, 0) }
+  })
+
+  expect map.write_count() == 1
+  bytes
+}
+
+test "a map that has discarded its writes is as small as if it had never had them" {
+  counting_memory(() => {
+    expect bytes_after_settling(5000, 5000) <= bytes_after_settling(5000, 1) + 1000
+  })
 }
