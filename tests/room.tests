@@ -157,3 +157,75 @@ test "a map that has discarded its writes is as small as if it had never had the
     expect bytes_after_settling(5000, 5000) <= bytes_after_settling(5000, 1) + 1000
   })
 }
+
+type Key = Int where 0 <= it < 4
+type Count = Int where 1 <= it <= 100
+
+// Most are many calls, since it takes many writes to leave much room behind. Those that pick a
+// placeholder go on to the ones after it.
+type Burst =
+  | write_through_new(Count, Key)
+  | write_again(Pick, Count)
+  | settle(Pick, Count, Key)
+  | narrow(Pick, Count, Key)
+  | rule_out(Pick, Count, Key)
+  | put(Key)
+  | assume(Key, Pick)
+  | go_on_with_copy
+
+type Metered<V: Copy + Owned> {
+  value: V,
+  map: UncertainMap<Int, V> = UncertainMap.new(),
+  placeholders: List<Placeholder> = [],
+}
+
+fn Metered.picked(self, pick: Pick, count: Count) -> List<Placeholder> {
+  List.filled_by(count, n => @placeholders[(Int(pick) + n) % @placeholders.size])
+}
+
+fn Metered.apply(edit self, burst: Burst) {
+  match burst {
+    :write_through_new(count, key) => for n in 0..count {
+      p = @map.placeholder([key, (key + 1) % 4, n % 4])
+      @placeholders.push(p)
+      @map.write(p, @value)
+    }
+    :write_again(pick, count) => for p in @picked(pick, count) { @map.write(p, @value) }
+    :settle(pick, count, key) => for p in @picked(pick, count) {
+      @map.settle(p, key) catch _ {}
+    }
+    :narrow(pick, count, key) => for p in @picked(pick, count) {
+      @map.narrow(p, [key, key + 1]) catch _ {}
+    }
+    :rule_out(pick, count, key) => for p in @picked(pick, count) {
+      @map.rule_out(p, key) catch _ {}
+    }
+    :put(key) => @map.put(key, @value)
+    :assume(key, pick) => {
+      answer = @map.read(key)
+      @map.assume(key, answer[Int(pick) % answer.size].condition)
+    }
+    :go_on_with_copy => {
+      other = copy @map
+      @map = other
+    }
+  }
+}
+
+// The maps differ only in the size of a value, so the difference in their memory is room for
+// values.
+test "the room for values follows the writes that are kept now" (first: Count, drawn: List<Burst>) {
+  bursts = [Burst.write_through_new(first, 0)] + drawn + [:put(0), :put(1), :put(2), :put(3)]
+  counting_memory(() => {
+    var small = Metered { value: [u8(1); 8] }, large = Metered { value: [u8(1); 8 + 4096] }
+    var extra_bytes = 0
+    for burst in bursts {
+      extra_bytes += bytes_gained(() => large.apply(burst)) - bytes_gained(() => small.apply(burst))
+      kept = large.map.write_count()
+
+      // The allocator rounds small blocks up, so this takes the nearest whole number of values.
+      room = (extra_bytes + 2048) / 4096
+      expect kept <= room <= 4 * kept
+    }
+  })
+}
