@@ -20,6 +20,7 @@ None.
 14. Once I've assumed a condition, the choices of keys that are left are just those that were allowed before and that meet it.
 15. If I follow a test as README.md shows, my copies between them allow just the choices of keys under which the test is true.
 16. A condition is only ever assumed for the key that it was read for.
+17. The room that a map takes for values follows the writes that it keeps now, and not the most that it ever kept.
 
 ## Other rules
 - A key that's repeated in a placeholder's list counts once, and a placeholder with one key is settled from the start.

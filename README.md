@@ -250,7 +250,9 @@ No call but `keys` and `to_map` looks at the whole map. `write`, `narrow` and `s
 
 `assume` costs what its `settle` and its `rule_out`s would: a step for each of the hit's keys, one for each miss, and one for each older write that it hides. A refusal takes at most a step for each placeholder that the condition names. Making 200,000 placeholders, writing through each and assuming a condition for each, or one condition for them all, takes about a quarter of a second or less (test/scale.stet).
 
-A discarded write's value is freed at once. A placeholder's remaining keys are kept for as long as the map is, even if nothing uses it any more, and the room for its other keys is given back as it's narrowed. So a copy of a map costs about as much as if its placeholders had started with the keys that they have now. A key that many writes once contended for can keep some kilobytes until they're all gone, which a copy doesn't pay for.
+A discarded write's value is dropped at once, which frees whatever it owns, such as a Text's bytes. The slot that it was stored in, which is all of a number or an array, is given back once half of the uncertain writes have gone. So a map has room for at most four times as many values as the writes that it keeps now, however many it once had. Of 200,000 writes of 4 KB arrays, which take over a gigabyte, about 20 MB stays in use once all but one are discarded, and that's for their placeholders (test/memory.stet).
+
+A placeholder's remaining keys are kept for as long as the map is, even if nothing uses it any more, and the room for its other keys is given back as it's narrowed. So a copy of a map costs about as much as if its placeholders had started with the keys that they have now. A key that many writes once contended for can keep some kilobytes until they're all gone, which a copy doesn't pay for.
 
 ## What's proved
 These hold after any sequence of calls with the map's own placeholders. A *choice* gives each placeholder one of the keys that it has left. Under a choice, a key's *true value* is what an ordinary map would hold there after the same writes in order.
@@ -301,8 +303,8 @@ A call that takes a placeholder, other than `owns`, panics if the map doesn't ow
 - **Other types, and copies.** tests/model.tests compares every call with a model that keeps every write and tries every choice of keys. It has equal values, Text and record keys, values that own memory, labels that change, conditions that have gone stale or are given the wrong key, and maps that go on changing beside their copies. With over a thousand writes to one key, or placeholders with dozens of keys, the model searches back through its writes instead.
 - **The form of an outcome's conditions.** What they mean is proved. That their misses come newest first and once each, and that through a settled placeholder they're the ones that `read` gives, is only tested (tests/model.tests and tests/read_through.tests).
 - **Whole families of maps.** The proofs are about one or two maps at a time. tests/branches.tests copies, replaces and labels maps at random, and offers every placeholder to every map. So long as no two make placeholders under the same label, each has to accept just those that it made or inherited, and panic at the rest.
-- **Freeing.** tests/freeing.tests checks that a value is dropped in the very call after which no read could return it, with values that can't be copied.
-- **Costs.** tests/costs.tests counts each call's steps and allocated bytes at two sizes, and fails if they grow much faster than Costs says, if a contending placeholder allocates over 1,000 bytes, or if an outcome's value is copied twice. tests/room.tests compares a copy of a narrowed map with a copy of one that knew its keys from the start. test/scale.stet runs a million, or 200,000 for `read_through` and `assume`, and fails at about twenty times the usual CPU time. The 600 MB was measured by hand.
+- **Freeing.** tests/freeing.tests checks that a value is dropped in the very call after which no read could return it, with values that can't be copied. tests/room.tests draws bursts of calls, and checks that the room for values is at most four times the writes that are kept. test/memory.stet discards nearly all of 200,000 arrays in each of four ways, and fails if 100 MB is still in use.
+- **Costs.** tests/costs.tests counts each call's steps and allocated bytes at two sizes, and fails if they grow much faster than Costs says, if a contending placeholder allocates over 1,000 bytes, if an outcome's value or a read's key is copied twice, or if a write that keeps coming and going moves the others. tests/room.tests compares a copy of a narrowed map with a copy of one that knew its keys from the start. test/scale.stet runs a million, or 200,000 for `read_through`, `assume` and a write that comes and goes beside large ones, and fails at about twenty times the usual CPU time. The 600 MB was measured by hand.
 - **Following a test.** tests/model.tests runs both of the functions that are shown above on drawn maps. Each choice of keys under which the test is true has to be allowed by exactly one of the copies, and no other choice by any.
 - **This page's examples.** test/readme.stet runs each in a program that has added the package, and fails if it doesn't print what its comments say.
 - **The wording** of conditions and of `NoKeyLeft` has example tests.

@@ -4,6 +4,7 @@
 import sorted { SortedMap }
 
 import ./answers { Number }
+import ./room
 
 // A key with no writes has no entry, so that it takes no memory.
 internal type Index<K: Key + Copy + Owned> {
@@ -46,14 +47,10 @@ internal fn Index.remove(edit self, key: K, time: Int) {
 
   edit timeline = @by_key.get(key) else return
   _ = timeline.remove(time)
-  if not timeline.is_empty() { return }
-  @peak_size = max(@peak_size, @by_key.size)
-  @by_key.swap_remove(key)
 
-  // It waits until most of the room is unused, so that the removals have paid for the work.
-  if @by_key.size < @peak_size / 4 {
-    @by_key.shrink_to_fit()
-    @peak_size = @by_key.size
+  // These entries hold no values, so their room can wait longer.
+  if timeline.is_empty() {
+    _ = room.remove(edit @by_key, edit @peak_size, key, slack: 4)
   }
 }
 

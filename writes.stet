@@ -17,6 +17,9 @@ internal type Writes<K: Key + Copy + Owned, V: Owned> {
 
   // Writes through one placeholder all go to the same key, so only its latest can matter.
   internal readonly pending: Map<Number, Pending<K, V>>,
+
+  // The most writes that `pending` has had since it last gave back its spare room.
+  peak_size: Size = 0,
   index: Index<K>,
 
   // The time of the next write.
@@ -130,7 +133,7 @@ internal fn Writes.withdraw(edit self, placeholder: Number, key: K) {
   if not write.reach.swap_remove(key) { return }
   room.trim(edit write.reach)
   @index.remove(key, write.time)
-  if write.reach.is_empty() { _ = @pending.swap_remove(placeholder) }
+  if write.reach.is_empty() { _ = room.remove(edit @pending, edit @peak_size, placeholder) }
 }
 
 // Makes a placeholder's write certain, now that `key` is the only one left in its reach. The write
@@ -231,7 +234,7 @@ fn Writes.remove_pending(edit self, placeholder: Number) -> Pending<K, V>? {
     identical(@pending.get(p), if p == placeholder { none } else { (old @pending).get(p) })
   }
 
-  write = try @pending.swap_remove(placeholder)
+  write = try room.remove(edit @pending, edit @peak_size, placeholder)
   for key in write.reach {
     invariant every k: K {
       every t: Int {

@@ -116,6 +116,24 @@ fn check_each_key_holds_itself(map: Numbers, size: Size) {
   check(map.to_map() == expected, "each write went to its own key, and none to 0")
 }
 
+// One write keeps coming and going while many large ones stay, so giving back its room mustn't move
+// them all. The three counts are around a size at which a table has to grow.
+fn turnover_beside_large_writes(size: Size) {
+  value = [u8(1); 4096]
+  for staying in 16_383..=16_385 {
+    var map = UncertainMap<Int, [u8; 4096]>.new()
+    for _ in 0..staying { map.write(map.placeholder([0, 1]), value) }
+    p = map.placeholder([2, 3])
+    for _ in 0..size {
+      map.write(p, value)
+      map.put(2, value)
+      map.put(3, value)
+    }
+
+    check(map.write_count() == staying + 2, "just the two puts are added")
+  }
+}
+
 // Each shape takes a microsecond or so for each item. The limit is on CPU time, and leaves room for
 // a slower machine. tests/costs.tests is what notices a smaller slip.
 fn timed<E: Copy>(name: Str, size: Size, run: concurrent fn() fails E) {
@@ -145,4 +163,5 @@ fn main() {
   timed("a load after each store", size / 5, () => load_after_each_store(size / 5))
   timed("an assumption after each store", size / 5, () => assume_after_each_store(size / 5))
   timed("one assumption that all missed", size / 5, () => assume_that_all_missed(size / 5))
+  timed("turnover beside large writes", size / 5, () => turnover_beside_large_writes(size / 5))
 }

@@ -302,6 +302,28 @@ test "a call doesn't pay for the keys that a placeholder used to have" {
   })
 }
 
+// It tries each size on the way up and on the way down, so it meets each one where a table changes.
+test "a write that keeps coming and going doesn't move the others, however many there are" {
+  value = [u8(1); 1000]
+  var map = UncertainMap<Int, [u8; 1000]>.new()
+  p = map.placeholder([-1, -2])
+  others = List.filled_by(150, _ => map.placeholder([0, 1]))
+  rounds = 20
+  for n, other in others + others {
+    if n < others.size { map.write(other, value) } else { map.settle(other, 0) }
+    bytes = sim.bytes_allocated(() => {
+      for _ in 0..rounds {
+        map.write(p, value)
+        map.put(-1, value)
+        map.put(-2, value)
+      }
+    })
+
+    // A table may have to shrink and then grow, but only once.
+    expect bytes <= (4 * map.write_count() + 2 * rounds) * value.size
+  }
+}
+
 // This counts the tables that were outgrown too, so it's more than the map ever holds.
 test "a placeholder that contends for a key allocates under a kilobyte in all" {
   size = small * growth

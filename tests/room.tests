@@ -3,7 +3,7 @@
 import runtime
 import sim
 import tasks
-import uncertain { Placeholder, UncertainMap }
+import uncertain { NoKeyLeft, Placeholder, UncertainMap }
 
 type Numbers = UncertainMap<Int, Int>
 
@@ -124,38 +124,32 @@ test "a map is about as small as if it had known the keys from the start" (
   expect bytes_to_copy(run.map) <= 2 * bytes_to_copy(twin)
 }
 
-// Runs `work` under a memory limit, since the runtime then counts each byte that's in use.
-fn counting_memory(work: concurrent fn()) {
-  tasks.isolated(tasks.Limits { memory: 1_000_000_000 }, () => work())
-}
-
 fn bytes_left() -> Int {
-  runtime.read(:memory_left) else panic("it's called by counting_memory")
+  runtime.read(:memory_left) else panic("the task has a memory limit")
 }
 
-// What the work allocated and didn't free, less what it freed.
-fn bytes_gained<E>(work: fn() fails E) -> Int fails E {
-  before = bytes_left()
-  work()
-  before - bytes_left()
-}
-
-fn bytes_after_settling(placeholder_count: Size, write_count: Size) -> Int {
-  var map = Numbers.new()
-  bytes = bytes_gained(() => {
-    placeholders = List.filled_by(placeholder_count, _ => map.placeholder([0, 1]))
-    for p in placeholders.last_items(write_count) { map.write(p, 7) }
-    for p in placeholders { map.settle(p, 0) }
+// What a map is holding on to, spare slots included. Under a memory limit the runtime counts each
+// byte, but the task's stack too, so this measures just the drop.
+fn bytes_held<V: Owned>(build: concurrent fn() -> UncertainMap<Int, V> fails NoKeyLeft) -> Int {
+  tasks.isolated(tasks.Limits { memory: 1_000_000_000 }, () => {
+    map = build()
+    before = bytes_left()
+    drop(map)
+    bytes_left() - before
   })
+}
 
+fn all_settled(placeholder_count: Size, write_count: Size) -> Numbers {
+  var map = Numbers.new()
+  placeholders = List.filled_by(placeholder_count, _ => map.placeholder([0, 1]))
+  for p in placeholders.last_items(write_count) { map.write(p, 7) }
+  for p in placeholders { map.settle(p, 0) }
   expect map.write_count() == 1
-  bytes
+  map
 }
 
 test "a map that has discarded its writes is as small as if it had never had them" {
-  counting_memory(() => {
-    expect bytes_after_settling(5000, 5000) <= bytes_after_settling(5000, 1) + 1000
-  })
+  expect bytes_held(() => all_settled(5000, 5000)) <= bytes_held(() => all_settled(5000, 1)) + 1000
 }
 
 type Key = Int where 0 <= it < 4
@@ -173,17 +167,17 @@ type Burst =
   | assume(Key, Pick)
   | go_on_with_copy
 
-type Metered<V: Copy + Owned> {
+type Bursts<V: Copy + Owned> {
   value: V,
   map: UncertainMap<Int, V> = UncertainMap.new(),
   placeholders: List<Placeholder> = [],
 }
 
-fn Metered.picked(self, pick: Pick, count: Count) -> List<Placeholder> {
+fn Bursts.picked(self, pick: Pick, count: Count) -> List<Placeholder> {
   List.filled_by(count, n => @placeholders[(Int(pick) + n) % @placeholders.size])
 }
 
-fn Metered.apply(edit self, burst: Burst) {
+fn Bursts.apply(edit self, burst: Burst) {
   match burst {
     :write_through_new(count, key) => for n in 0..count {
       p = @map.placeholder([key, (key + 1) % 4, n % 4])
@@ -212,20 +206,22 @@ fn Metered.apply(edit self, burst: Burst) {
   }
 }
 
-// The maps differ only in the size of a value, so the difference in their memory is room for
-// values.
-test "the room for values follows the writes that are kept now" (first: Count, drawn: List<Burst>) {
-  bursts = [Burst.write_through_new(first, 0)] + drawn + [:put(0), :put(1), :put(2), :put(3)]
-  counting_memory(() => {
-    var small = Metered { value: [u8(1); 8] }, large = Metered { value: [u8(1); 8 + 4096] }
-    var extra_bytes = 0
-    for burst in bursts {
-      extra_bytes += bytes_gained(() => large.apply(burst)) - bytes_gained(() => small.apply(burst))
-      kept = large.map.write_count()
+fn after_bursts<V: Copy + Owned>(bursts: [Burst], value: V) -> UncertainMap<Int, V> {
+  var run = Bursts { value }
+  for burst in bursts { run.apply(burst) }
+  run.map
+}
 
-      // The allocator rounds small blocks up, so this takes the nearest whole number of values.
-      room = (extra_bytes + 2048) / 4096
-      expect kept <= room <= 4 * kept
-    }
-  })
+// The maps differ only in the size of a value, so the difference in their memory is room for
+// values. The test stops after each of the last puts in turn, which hide all that's left.
+test "the room for values follows the writes that are kept now" (first: Count, drawn: List<Burst>) {
+  puts = List.filled_by(each(0..=4), key => Burst.put(key))
+  bursts = [Burst.write_through_new(first, 0)] + drawn + puts
+  kept = after_bursts(bursts, 0).write_count()
+  extra_bytes = bytes_held(() => after_bursts(bursts, [u8(1); 8 + 4096]))
+    - bytes_held(() => after_bursts(bursts, [u8(1); 8]))
+
+  // The allocator rounds small blocks up, so this takes the nearest whole number of values.
+  room = (extra_bytes + 2048) / 4096
+  expect kept <= room <= 4 * kept
 }
