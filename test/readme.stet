@@ -1,10 +1,11 @@
-// Runs each of README.md's examples as a user would, in a program that has added the package, and
-// compares what it prints with what its comments say.
+// Runs each of README.md's examples as a user would, in a program that has added the package. It
+// has to be checked with no warning, and to print what its comments say.
 
 import exec
 import io
 
 data BadExample { number: Int, problem: Text }
+data Warned { report: Text }
 data NotShown { function: Text }
 
 fn examples(readme: Str) -> List<Text> {
@@ -37,6 +38,12 @@ fn check_advice_is_as_tested(readme: Str) {
   }
 }
 
+fn check_without_warning(there: exec.Start) {
+  checked = exec.run("stet check example.stet", there)
+  report = concat([checked.unchecked_output, checked.error]).utf8_lossy()
+  if checked.code() != 0 or report.contains("warning") { fail Warned { report } }
+}
+
 fn main() {
   readme = io.read_text("README.md")
   check_advice_is_as_tested(readme)
@@ -49,6 +56,7 @@ fn main() {
     _ = exec.output("stet add {exec.any_argument(package)} local/uncertain", there)
     for at, program in programs {
       io.save("{folder}/example.stet", program)
+      check_without_warning(there)
       printed = exec.output("stet run example.stet", there)
       if printed != promised_output(program) {
         fail BadExample { number: at + 1, problem: "it printed {printed}" }
