@@ -54,6 +54,8 @@ fn main() {
     there = exec.Start { folder }
     io.save("{folder}/package.stet", "stet 2\n")
     _ = exec.output("stet add {exec.any_argument(package)} local/uncertain", there)
+    io.save("{folder}/example.stet", io.read_text("test/every_call.txt"))
+    check_without_warning(there)
     for at, program in programs {
       io.save("{folder}/example.stet", program)
       check_without_warning(there)
