@@ -306,5 +306,5 @@ A call that takes a placeholder, other than `owns`, panics if the map doesn't ow
 - **Freeing.** tests/freeing.tests checks that a value is dropped in the very call after which no read could return it, with values that can't be copied. tests/room.tests draws bursts of calls, and checks that the room for values is at most four times the writes that are kept. test/memory.stet discards nearly all of 200,000 arrays in each of four ways, and fails if 100 MB is still in use.
 - **Costs.** tests/costs.tests counts each call's steps and allocated bytes at two sizes, and fails if they grow much faster than Costs says, if a contending placeholder allocates over 1,000 bytes, if an outcome's value or a read's key is copied twice, or if a write that keeps coming and going moves the others. tests/room.tests compares a copy of a narrowed map with a copy of one that knew its keys from the start. test/scale.stet runs a million, or 200,000 for `read_through`, `assume` and a write that comes and goes beside large ones, and fails at about twenty times the usual CPU time. The 600 MB was measured by hand.
 - **Following a test.** tests/model.tests runs both of the functions that are shown above on drawn maps. Each choice of keys under which the test is true has to be allowed by exactly one of the copies, and no other choice by any.
-- **This page's examples.** test/readme.stet runs each in a program that has added the package, and fails if it doesn't print what its comments say.
+- **This page's examples.** test/readme.stet runs each in a program that has added the package, and fails if one draws a warning from `stet check` or doesn't print what its comments say. A program that makes every call mustn't draw one either.
 - **The wording** of conditions and of `NoKeyLeft` has example tests.

@@ -248,13 +248,15 @@ pub fn UncertainMap.rule_out(edit self, placeholder: Placeholder, key: K) fails 
 
 // Says that a condition from a read of this key holds: its hit is the key, and its misses aren't.
 // If that would leave one of them with no key, it fails and changes nothing. It panics if the
-// condition is about another key.
+// condition is about another key, or names a placeholder that the map doesn't own.
 //
 // A condition stands for one write, and not for its value, which other writes may have stored too.
 pub fn UncertainMap.assume(edit self, key: K, condition: Condition<K>) fails NoKeyLeft {
   require condition.key() == key
   require if condition.hit() is some(hit) { @owns(hit) } else { true }
-  require condition.misses().all(miss => @owns(miss))
+
+  // It panics at a miss that the map doesn't own, and so neither succeeds nor fails.
+  claim every miss in condition.misses() { (old self).owns(miss) }
 
   claim if succeeds {
     @assumed(old self, key, condition.hit(), condition.misses())
@@ -273,6 +275,11 @@ pub fn UncertainMap.assume(edit self, key: K, condition: Condition<K>) fails NoK
     (old self).allows(world) and holds_in(condition, key, world)
   } by {
     condition_can_be_met(old self, key, condition)
+  }
+
+  // As a `require`, this loop would draw a warning at every call in a user's program.
+  if not condition.misses().all(miss => @owns(miss)) {
+    panic("the condition names a placeholder that the map doesn't own")
   }
 
   // A step can't be undone, so only the first may be left to fail. No step changes whether another
