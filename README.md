@@ -244,13 +244,13 @@ fn main() {
 ```
 
 ## Costs
-No call but `keys` and `to_map` looks at the whole map. `write`, `narrow` and `settle` take a step for each of the placeholder's keys, `placeholder` and `narrow` one for each key in their list, `read` one for each possibility, and `put` and `rule_out` just one. A call also takes a step for each older write that it hides, and a step may search the writes to one key. These are averages, since a table sometimes has to grow. `set_label` and `owns` take constant time. `read` and `to_map` copy the values that they return, and a read's conditions share one copy of the key. Calling `holds` on all of a read's conditions takes a step or two for each, but listing or printing them all is quadratic, since each names the placeholders before it. A million placeholders that contend for one key are made, written, read and settled in about a second, and take about 600 MB (test/scale.stet).
+No call but `keys` and `to_map` looks at the whole map. `write`, `narrow` and `settle` take a step for each of the placeholder's keys, `placeholder` and `narrow` one for each key in their list, `read` one for each possibility, and `put` and `rule_out` just one. A call also takes a step for each older write that it hides, and a step may search the writes to one key. These are averages, since a table sometimes has to grow or shrink. `set_label` and `owns` take constant time. `read` and `to_map` copy the values that they return, and a read's conditions share one copy of the key. Calling `holds` on all of a read's conditions takes a step or two for each, but listing or printing them all is quadratic, since each names the placeholders before it. A million placeholders that contend for one key are made, written, read and settled in about a second, and take about 600 MB (test/scale.stet).
 
 `read_through` takes a step for each of the placeholder's keys and for each condition that it returns, and then sorts the outcomes. It doesn't look at the writes that the placeholder's own write hides, and it copies each outcome's value once. Calling `holds` on all of an answer's outcomes takes time in proportion to its conditions, and an outcome's `keys` takes a step for each. Storing and loading through each of 200,000 placeholders, and then reading all of those writes through one more, takes about a quarter of a second (test/scale.stet).
 
 `assume` costs what its `settle` and its `rule_out`s would: a step for each of the hit's keys, one for each miss, and one for each older write that it hides. A refusal takes at most a step for each placeholder that the condition names. Making 200,000 placeholders, writing through each and assuming a condition for each, or one condition for them all, takes about a quarter of a second or less (test/scale.stet).
 
-A discarded write's value is dropped at once, which frees whatever it owns, such as a Text's bytes. The slot that it was stored in, which is all of a number or an array, is given back once half of the uncertain writes have gone. So a map has room for at most four times as many values as the writes that it keeps now, however many it once had. Of 200,000 writes of 4 KB arrays, which take over a gigabyte, about 20 MB stays in use once all but one are discarded, and that's for their placeholders (test/memory.stet).
+A discarded write's value is dropped at once, which frees whatever it owns, such as a Text's bytes. Its slot in the map, which is where a number or an array is stored, is reused, or given back once over half of the uncertain writes have gone. So a map has room for at most four times as many values as the writes that it keeps now, however many it once had. Of 200,000 writes of 4 KB arrays, which take over a gigabyte, about 20 MB stays in use once all but one are discarded, and that's for their placeholders (test/memory.stet).
 
 A placeholder's remaining keys are kept for as long as the map is, even if nothing uses it any more, and the room for its other keys is given back as it's narrowed. So a copy of a map costs about as much as if its placeholders had started with the keys that they have now. A key that many writes once contended for can keep some kilobytes until they're all gone, which a copy doesn't pay for.
 
