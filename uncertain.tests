@@ -171,6 +171,50 @@ test "a placeholder needn't be settled if its write no longer matters" {
   expect map.to_map() == Map<Text, Int>.of_pairs([("x", 2), ("y", 3)])
 }
 
+test "a write that replaces an earlier one takes the newest place, and is settled there" {
+  var map = Variables.new()
+  p = map.placeholder(["x", "y"])
+  q = map.placeholder(["x", "y"])
+  map.write(p, 1)
+  map.write(q, 2)
+  map.write(p, 3)
+  expect map.write_count() == 2
+  expect shown(map, "x") == [
+    "3 if #0 is the key",
+    "2 if #1 is the key and #0 isn't",
+    "nothing if #0 isn't the key and #1 isn't",
+  ]
+
+  map.settle(p, "y")
+  expect shown(map, "y") == ["3 always"] and map.write_count() == 2
+  expect shown(map, "x") == ["2 if #1 is the key", "nothing if #1 isn't the key"]
+}
+
+test "a write is discarded once each of its keys is overwritten or ruled out" {
+  var map = Variables.new()
+  p = map.placeholder(["x", "y", "z"])
+  map.write(p, 1)
+  map.put("x", 2)
+  map.put("y", 3)
+  expect map.write_count() == 3 and map.to_map() is none
+  map.rule_out(p, "z")
+  expect map.write_count() == 2 and map.keys() == Set<Text>.of(["x", "y"])
+  expect map.to_map() == Map<Text, Int>.of_pairs([("x", 2), ("y", 3)])
+  expect map.possible_keys(p) == Set<Text>.of(["x", "y"])
+}
+
+test "a write of an equal value is kept like any other" {
+  var map = Variables.new()
+  map.put("x", 2)
+  map.put("y", 2)
+  p = map.placeholder(["x", "y"])
+  map.write(p, 2)
+  expect shown(map, "x") == ["2 if #0 is the key", "2 if #0 isn't the key"]
+  expect map.write_count() == 3 and map.to_map() is none
+  map.settle(p, "y")
+  expect map.write_count() == 2 and map.to_map() == Map<Text, Int>.of_pairs([("x", 2), ("y", 2)])
+}
+
 type Call = write | narrow | settle | rule_out | possible_keys | settled_key | read_through
 
 fn expect_panic(map: Variables, call: Call, stranger: Placeholder) {
@@ -207,6 +251,14 @@ test "a map's label starts at 0, may be any Int, and is passed on to a copy" (la
   map.set_label(label)
   other = copy map
   expect map.label == label and other.label == label
+}
+
+test "a placeholder that's refused uses up no number" {
+  var map = Variables.new()
+  map.set_label(5)
+  expect map.placeholder([]) fails NoKeyLeft {}
+  p = map.placeholder(["x", "y"])
+  expect p.number == 0 and p.label == 5
 }
 
 test "a placeholder from before a split works on both sides" {

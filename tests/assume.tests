@@ -90,6 +90,19 @@ test "writes since the read still count, and what's already known does nothing" 
   }
 }
 
+test "an old condition settles its hit's latest write, and leaves later placeholders alone" {
+  var map = Variables.new()
+  p = map.placeholder(["x", "y"])
+  map.write(p, 1)
+  earlier = condition_of(map, "x", 1)
+  map.write(p, 2)
+  q = map.placeholder(["x", "z"])
+  map.write(q, 3)
+  map.assume("x", earlier)
+  expect shown(map, "x") == ["3 if #1 is the key", "2 if #1 isn't the key"]
+  expect shown(map, "y") == ["nothing always"] and keys_left(map, [q]) == ["x or z"]
+}
+
 test "a condition is refused if its hit can no longer be the key" {
   var map = Variables.new()
   map.put("x", 1)

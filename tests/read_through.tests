@@ -98,6 +98,24 @@ test "a write keeps its place when it's settled, and an earlier answer stays as 
     == ["3: z always", "2: y if #1 is the key", "1: x always", "nothing: y if #1 isn't the key"]
 }
 
+test "a write through a settled placeholder hides the reader's own write at just that key" {
+  var map = Variables.new()
+  p = map.placeholder(["x", "y"])
+  q = map.placeholder(["x", "z"])
+  map.write(p, 1)
+  map.settle(p, "x")
+  map.write(q, 2)
+  map.write(p, 3)
+  expect map.write_count() == 2
+  expect map.read("x").map(it => "{it.value else 0} {it.condition}") == ["3 always"]
+
+  answer = map.read_through(q)
+  expect shown(answer) == ["3: x always", "2: z always"]
+  expect answer[0].condition("x") is some(first) and first.key() == "x"
+  expect answer[1].condition("z") is some(second) and second.key() == "z"
+  expect not answer.any(it => it.holds(other => if other == q { "w" } else { "x" }))
+}
+
 test "an outcome's conditions name the branch's own placeholders" {
   var map = Variables.new()
   p = map.placeholder(["x", "y"])
