@@ -1,11 +1,6 @@
 import sim
-import tasks
 
-type Variables = UncertainMap<Text, Int>
-
-fn shown(map: Variables, key: Str) -> List<Text> {
-  map.read(key).map(it => "{it.value.map(value => "{value}") else "nothing"} {it.condition}")
-}
+import ./tests/helpers { Arguments, Call, Variables, panics, shown }
 
 test "with known keys, it's an ordinary map" {
   var map = Variables.new()
@@ -215,27 +210,12 @@ test "a write of an equal value is kept like any other" {
   expect map.write_count() == 2 and map.to_map() == Map<Text, Int>.of_pairs([("x", 2), ("y", 2)])
 }
 
-type Call = write | narrow | settle | rule_out | possible_keys | settled_key | read_through
-
-fn expect_panic(map: Variables, call: Call, stranger: Placeholder) {
-  sim.allow_panics(1)
-  expect tasks.isolated(() => {
-    var mine = copy map
-    match call {
-      :write => mine.write(stranger, 2)
-      :narrow => mine.narrow(stranger, ["x"])
-      :settle => mine.settle(stranger, "x")
-      :rule_out => mine.rule_out(stranger, "x")
-      :possible_keys => _ = mine.possible_keys(stranger)
-      :settled_key => _ = mine.settled_key(stranger)
-      :read_through => _ = mine.read_through(stranger)
-    }
-  }) fails tasks.StopReport { reason: :panic, .. }
-}
-
 test "a placeholder that the map hasn't made yet is a caller's mistake" {
   var other = Variables.new()
-  expect_panic(Variables.new(), each(Call.all), other.placeholder(["x", "y"]))
+  p = other.placeholder(["x", "y"])
+  (call, arguments) = (each(Call.all), Arguments<Text>.new(other, p, ["x"]))
+  sim.allow_panics(1)
+  expect panics(Variables.new(), (edit mine) => call.run(edit mine, arguments))
 }
 
 test "another map takes a placeholder for its own one of that number and label" {
@@ -281,7 +261,9 @@ test "a branch refuses another branch's placeholder of the same number" {
   p = map.placeholder(["x", "y"])
   other.set_label(1)
   q = other.placeholder(["u", "v"])
-  expect_panic(other, each(Call.all), p)
+  (call, arguments) = (each(Call.all), Arguments<Text>.new(map, p, ["x"]))
+  sim.allow_panics(1)
+  expect panics(other, (edit mine) => call.run(edit mine, arguments))
   expect p.number == 0 and q.number == 0 and p != q
   expect map.owns(p) and not map.owns(q)
   expect other.owns(q) and not other.owns(p)

@@ -1,18 +1,9 @@
 // Examples of assuming a read's condition.
 
 import sim
-import tasks
-import uncertain { Condition, NoKeyLeft, Placeholder, UncertainMap }
+import uncertain { Condition, NoKeyLeft, Placeholder }
 
-type Variables = UncertainMap<Text, Int>
-
-fn shown(map: Variables, key: Str) -> List<Text> {
-  map.read(key).map(it => "{it.value.map(value => "{value}") else "nothing"} {it.condition}")
-}
-
-fn keys_left(map: Variables, placeholders: [Placeholder]) -> List<Text> {
-  placeholders.map(p => map.possible_keys(p).keys().sorted().join(" or "))
-}
+import ./helpers { Variables, keys_left, panics, shown }
 
 fn condition_of(map: Variables, key: Str, value: Int) -> Condition<Text> {
   possibilities = map.read(key)
@@ -144,21 +135,15 @@ test "an outcome's condition leaves the placeholder that was read through as it 
   expect ["x", "y"].all(key => answer[0].condition(key).map(it => "{it}") == "always")
 }
 
-fn expect_panic(map: Variables, key: Text, condition: Condition<Text>) {
-  sim.allow_panics(1)
-  expect tasks.isolated(() => {
-    var mine = copy map
-    mine.assume(key, condition)
-  }) fails tasks.StopReport { reason: :panic, .. }
-}
-
 test "another branch's hit or miss is a caller's mistake" {
   var map = Variables.new()
   var other = copy map
   other.set_label(1)
   _ = map.placeholder(["x", "y"])
   other.write(other.placeholder(["x", "y"]), 9)
-  expect_panic(map, "x", other.read("x")[each(0, 1)].condition)
+  condition = other.read("x")[each(0, 1)].condition
+  sim.allow_panics(1)
+  expect panics(map, (edit mine) => mine.assume("x", condition))
 }
 
 test "it's a mistake even if one of the map's own placeholders would have the condition refused" {
@@ -169,7 +154,9 @@ test "it's a mistake even if one of the map's own placeholders would have the co
   q = other.placeholder(["x", "y"])
   for through in each([p, q], [q, p]) { other.write(through, 9) }
   map.settle(p, each("x", "y"))
-  expect_panic(map, "x", other.read("x")[each(1, 2)].condition)
+  condition = other.read("x")[each(1, 2)].condition
+  sim.allow_panics(1)
+  expect panics(map, (edit mine) => mine.assume("x", condition))
 }
 
 // x may hold 2 or 1.
@@ -183,7 +170,10 @@ fn one_contender() -> Variables {
 test "a read's condition can't be assumed for another key, even one where it would be refused" {
   var map = one_contender()
   answer = map.read("x")
-  expect_panic(map, each("y", "w"), answer[each(0, 1)].condition)
+  passed: Text = each("y", "w")
+  condition = answer[each(0, 1)].condition
+  sim.allow_panics(1)
+  expect panics(map, (edit mine) => mine.assume(passed, condition))
   map.assume("x", answer[0].condition)
   expect map.to_map() == Map<Text, Int>.of_pairs([("x", 2)])
 }
@@ -197,7 +187,8 @@ test "an outcome's condition can't be assumed for its other key, even if it's \"
   (asked_for, passed, words) = each(("y", "x", "if #1 isn't the key"), ("x", "y", "always"))
   condition = map.read_through(p)[1].condition(asked_for) else panic("the 2 may be under both")
   expect "{condition}" == words
-  expect_panic(map, passed, condition)
+  sim.allow_panics(1)
+  expect panics(map, (edit mine) => mine.assume(passed, condition))
 }
 
 test "a copy takes the condition with any key that equals the one that was read" {

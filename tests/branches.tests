@@ -2,8 +2,9 @@
 // each one and who inherited it, so it never relies on comparing them.
 
 import sim
-import tasks
-import uncertain { Condition, Placeholder, UncertainMap }
+import uncertain { UncertainMap }
+
+import ./helpers { Arguments, Call, panics }
 
 type Numbers = UncertainMap<Int, Int>
 
@@ -18,26 +19,7 @@ type Move =
   | set_label(Pick, Int)
   | use(Pick, Call, u8)
 
-type Call =
-  | write
-  | narrow
-  | settle
-  | rule_out
-  | possible_keys
-  | settled_key
-  | read_through
-  | assume_hit
-  | assume_miss
-
-data Made {
-  placeholder: Placeholder,
-  number: Int,
-  label: Int,
-
-  // Each names this placeholder alone.
-  as_hit: Condition<Int>,
-  as_miss: Condition<Int>,
-}
+data Made { arguments: Arguments<Int>, number: Int, label: Int }
 
 type Branch {
   // No two maps have the same id, not even a map and its copy.
@@ -69,7 +51,9 @@ fn Family.apply(edit self, move: Move, label_for: fn(Branch, Pick) -> Int) {
       edit branch = @branches[at]
       if branch.lineage.is_empty() { return }
       own = @made[branch.lineage[Int(pick) % branch.lineage.size]]
-      call.run(edit branch.map, own)
+
+      // A refusal for leaving no key still means that the map accepted the placeholder.
+      call.run(edit branch.map, own.arguments) catch _ {}
     }
   }
 }
@@ -85,53 +69,13 @@ fn Family.make(edit self, at: Pick) {
   number = branch.lineage.size
   expect placeholder.number == number and "{placeholder}" == "#{number}"
   branch.lineage.push(@made.size)
-
-  var scratch = copy branch.map
-  scratch.put(1, 0)
-  scratch.write(placeholder, 1)
-  [hit, miss] = scratch.read(1) else panic("only this placeholder contends")
-  @made.push(Made {
-    placeholder,
-    number,
-    label: branch.label,
-    as_hit: hit.condition,
-    as_miss: miss.condition,
-  })
+  arguments = Arguments.new(branch.map, placeholder, [1, 0])
+  @made.push(Made { arguments, number, label: branch.label })
 }
 
 fn Branch.set_label(edit self, label: Int) {
   @map.set_label(label)
   @label = label
-}
-
-// A refusal for leaving no key still means that the map accepted the placeholder.
-fn Call.run(self, edit map: Numbers, made: Made) {
-  placeholder = made.placeholder
-  {
-    match self {
-      :write => map.write(placeholder, 1)
-      :narrow => map.narrow(placeholder, [0, 1])
-      :settle => map.settle(placeholder, 1)
-      :rule_out => map.rule_out(placeholder, 1)
-      :possible_keys => _ = map.possible_keys(placeholder)
-      :settled_key => _ = map.settled_key(placeholder)
-      :read_through => _ = map.read_through(placeholder)
-      :assume_hit => map.assume(1, made.as_hit)
-      :assume_miss => map.assume(1, made.as_miss)
-    }
-  } catch _ {}
-}
-
-fn Call.panics(self, map: Numbers, made: Made) -> Bool {
-  tasks.isolated(() => {
-    var mine = copy map
-    @run(edit mine, made)
-  }) catch tasks.StopReport(report) {
-    expect report.reason is :panic
-    return true
-  }
-
-  false
 }
 
 // A test may allow 1,000 panics, and each placeholder can cause three.
@@ -148,7 +92,7 @@ test "with labels of its own, a map accepts just what it made or inherited" (
     family.apply(safe, (branch, choice) => 3 * branch.id + choice)
     for branch in family.branches {
       for at, made in family.made {
-        expect branch.map.owns(made.placeholder) == branch.lineage.has(at)
+        expect branch.map.owns(made.arguments.placeholder) == branch.lineage.has(at)
       }
     }
   }
@@ -156,7 +100,8 @@ test "with labels of its own, a map accepts just what it made or inherited" (
   sim.allow_panics(3 * family.made.size)
   for branch in family.branches {
     for at, made in family.made {
-      expect call.panics(branch.map, made) == not branch.lineage.has(at)
+      expect panics(branch.map, (edit mine) => call.run(edit mine, made.arguments))
+        == not branch.lineage.has(at)
     }
   }
 }
@@ -173,7 +118,7 @@ test "whatever the labels, a placeholder is known by its number and its label" (
     for branch in family.branches {
       expect branch.map.label == branch.label
       for made in family.made {
-        expect branch.map.owns(made.placeholder)
+        expect branch.map.owns(made.arguments.placeholder)
           == branch.lineage.any(at => family.made[at].is_like(made))
       }
     }
@@ -181,7 +126,7 @@ test "whatever the labels, a placeholder is known by its number and its label" (
 
   for one in family.made {
     for other in family.made {
-      expect (one.placeholder == other.placeholder) == one.is_like(other)
+      expect (one.arguments.placeholder == other.arguments.placeholder) == one.is_like(other)
     }
   }
 }

@@ -1,9 +1,9 @@
 // README.md's advice for following a test into its branch. test/readme.stet checks that it gives
 // each `pub` function here word for word, and tests/model.tests tries them on drawn maps.
 
-import uncertain { Placeholder, UncertainMap }
+import uncertain { Placeholder }
 
-type Variables = UncertainMap<Text, Int>
+import ./helpers { Variables, keys_left }
 
 pub fn where_key_holds(
   map: Variables,
@@ -56,10 +56,6 @@ test "following `x == 2` gives a copy for each write of a 2" {
   branches = where_key_holds(map, "x", 2, edit last_label)
   expect branches.map(it => it.to_map()) == [contents([("x", 2)]), contents([("x", 2), ("y", 2)])]
   expect branches.map(it => it.label) == [1, 2] and last_label == 2
-}
-
-fn keys_left(map: Variables, placeholders: [Placeholder]) -> List<Text> {
-  placeholders.map(p => map.possible_keys(p).keys().sorted().join(" or "))
 }
 
 test "following `*p == 2` gives a copy for each key that the 2 may be under" {

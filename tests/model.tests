@@ -4,10 +4,10 @@
 
 import random
 import sim
-import tasks
 import uncertain { Condition, NoKeyLeft, Outcome, Placeholder, UncertainMap }
 
 import ./following
+import ./helpers { panics }
 
 // Chooses one of a trial's keys, or one of the placeholders that have been made so far.
 type Pick = u16
@@ -446,18 +446,6 @@ test "it agrees when a condition is assumed after the map has changed" (
   Trial { keys: four_keys, values: distinct_values(steps) }.play(pile + steps, pick)
 }
 
-fn Trial.assuming_panics(self, key: K, condition: Condition<K>) -> Bool {
-  tasks.isolated(() => {
-    var mine = copy @map
-    mine.assume(key, condition) catch _ {}
-  }) catch tasks.StopReport(report) {
-    expect report.reason is :panic
-    return true
-  }
-
-  false
-}
-
 test "a condition is taken for its own key and no other, whatever has happened since" (
   before: List<Step>,
   key: Pick,
@@ -471,7 +459,7 @@ test "a condition is taken for its own key and no other, whatever has happened s
   for step in since { trial.apply(step) }
   sim.allow_panics(trial.keys.size - 1)
   for passed in trial.keys {
-    expect trial.assuming_panics(passed, condition) == (passed != own_key)
+    expect panics(trial.map, (edit mine) => mine.assume(passed, condition)) == (passed != own_key)
   }
 }
 

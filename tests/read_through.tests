@@ -1,10 +1,9 @@
 // Examples of reading through a placeholder.
 
 import sim
-import tasks
 import uncertain { Outcome, UncertainMap }
 
-type Variables = UncertainMap<Text, Int>
+import ./helpers { Variables, panics }
 
 // Each outcome's value, and then its keys in order, with their conditions.
 fn shown(answer: [Outcome<Text, Int>]) -> List<Text> {
@@ -137,10 +136,7 @@ test "an outcome's conditions name the branch's own placeholders" {
 
   expect shown(map.read_through(p)) == ["nothing: x always, y always"]
   sim.allow_panics(1)
-  expect tasks.isolated(() => map.read_through(q).size) fails tasks.StopReport {
-    reason: :panic,
-    ..,
-  }
+  expect panics(map, (edit mine) => { _ = mine.read_through(q) })
 }
 
 test "a stored none is an outcome of its own" {
