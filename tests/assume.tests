@@ -1,9 +1,10 @@
-// Examples of assuming a read's condition.
+// Assuming a read's condition.
 
 import sim
 import uncertain { Condition, NoKeyLeft, Placeholder }
 
 import ./helpers { Variables, keys_left, panics, shown }
+import ./trial { Pick, Step, Trial, pile }
 
 fn condition_of(map: Variables, key: Str, value: Int) -> Condition<Text> {
   possibilities = map.read(key)
@@ -199,4 +200,21 @@ test "a copy takes the condition with any key that equals the one that was read"
   other.put("y", 7)
   other.assume("X".lower_ascii(), condition)
   expect other.to_map() == Map<Text, Int>.of_pairs([("x", 2), ("y", 7)])
+}
+
+test "a condition is taken for its own key and no other, whatever has happened since" (
+  before: List<Step>,
+  key: Pick,
+  pick: Pick,
+  since: List<Step>,
+) {
+  note: Step = each(:note_read(key, pick), :note_read_through(key, pick))
+  var trial = Trial<Text, Int> { keys: ["", "x", "X", "xy"], values: [0] }
+  for step in pile + before + [note] { trial.apply(step) }
+  (own_key, condition) = copy trial.noted[trial.noted.size - 1]
+  for step in since { trial.apply(step) }
+  sim.allow_panics(trial.keys.size - 1)
+  for passed in trial.keys {
+    expect panics(trial.map, (edit mine) => mine.assume(passed, condition)) == (passed != own_key)
+  }
 }

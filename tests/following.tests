@@ -1,9 +1,11 @@
 // README.md's advice for following a test into its branch. test/readme.stet checks that it gives
-// each `pub` function here word for word, and tests/model.tests tries them on drawn maps.
+// each `pub` function here word for word, and the last two tests try them on drawn maps.
 
-import uncertain { Placeholder }
+import uncertain { Placeholder, UncertainMap }
 
 import ./helpers { Variables, keys_left }
+import ./model { Model }
+import ./trial { Step, Trial, pile }
 
 pub fn where_key_holds(
   map: Variables,
@@ -73,4 +75,53 @@ test "following `*p == 2` gives a copy for each key that the 2 may be under" {
 
   expect keys_left(map, [p, q]) == ["x or y", "y or z"] and map.label == 0
   expect map.read("y").map(it => it.value else 0) == [3, 2, 0] and map.write_count() == 3
+}
+
+// With so few values, several writes often store the one that's tested for.
+type Value = Int where 0 <= it < 3
+
+fn trial_to_follow(steps: [Step], values: [Value; 5]) -> Trial<Text, Int> {
+  var trial = Trial<Text, Int> { keys: ["w", "x", "y", "z"], values: values.map(it => Int(it)) }
+  for step in pile + steps { trial.apply(step) }
+  trial
+}
+
+fn Trial.holds_value(self, world: [K], key: K, value: V) -> Bool {
+  @value_or_none(@model.outcome(world).get(key) else -1) == value
+}
+
+// Each world in which the test is true is allowed by one of the branches, and no other world is.
+fn Trial.expect_split(self, branches: [UncertainMap<K, V>], is_true: fn([K]) -> Bool) {
+  allowed = branches.flat_map(branch => {
+    Model { allowed: @placeholders.map(p => branch.possible_keys(p).keys()) }.worlds()
+  })
+
+  expect Set.of(allowed) == Set.of(@model.worlds().filter(world => is_true(world)))
+  expect Set.of(allowed).size == allowed.size
+}
+
+test "following a test of a key leaves just the worlds in which it's true" (
+  steps: List<Step>,
+  values: [Value; 5],
+  value: Value,
+) {
+  trial = trial_to_follow(steps, values)
+  var last_label = 0
+  for key in trial.keys {
+    branches = where_key_holds(trial.map, key, value, edit last_label)
+    trial.expect_split(branches, world => trial.holds_value(world, key, value))
+  }
+}
+
+test "following a test through a placeholder leaves just the worlds in which it's true" (
+  steps: List<Step>,
+  values: [Value; 5],
+  value: Value,
+) {
+  trial = trial_to_follow(steps, values)
+  var last_label = 0
+  for p in trial.placeholders {
+    branches = where_pointee_holds(trial.map, p, value, edit last_label)
+    trial.expect_split(branches, world => trial.holds_value(world, world[p.number], value))
+  }
 }
