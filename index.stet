@@ -15,7 +15,7 @@ internal type Index<K: Key + Copy + Owned> {
 }
   claim every _, timeline in @by_key { timeline.is_valid() }
 
-internal data Listed { time: Int, placeholder: Number }
+internal data IndexedWrite { time: Int, placeholder: Number }
 
 internal fn Index.new() -> Index<K> {
   claim every key: K {
@@ -80,7 +80,7 @@ internal fn Index.newest_first(self, key: K) -> List<Number> {
 }
 
 // The key's writes that were made after `time`, newest first. It doesn't visit the others.
-internal fn Index.newest_after(self, key: K, time: Int) -> List<Listed> {
+internal fn Index.newest_after(self, key: K, time: Int) -> List<IndexedWrite> {
   claim every write in result {
     write.time > time and @at(key, write.time) == write.placeholder
   }
@@ -94,7 +94,7 @@ internal fn Index.newest_after(self, key: K, time: Int) -> List<Listed> {
   }
 
   timeline = @by_key.get(key) else return []
-  var found = List<Listed>()
+  var found = List<IndexedWrite>()
   later = timeline.iter().greater_than(time)
   spec entries = later.entries()
   prove every i, entry in entries {
@@ -110,7 +110,7 @@ internal fn Index.newest_after(self, key: K, time: Int) -> List<Listed> {
       write.time == entries[i].key and write.placeholder == entries[i].value
     }
 
-    found.push(Listed { time: entry.key, placeholder: entry.value })
+    found.push(IndexedWrite { time: entry.key, placeholder: entry.value })
   }
 
   // Without these, the prover needs a long search.

@@ -24,7 +24,7 @@ test "a key is forgotten along with its last write" {
 test "a key's later writes can be listed without the earlier ones" {
   index = with_three_writes()
   expect index.newest_after("x", 4)
-    == [Listed { time: 9, placeholder: 90 }, Listed { time: 6, placeholder: 60 }]
+    == [IndexedWrite { time: 9, placeholder: 90 }, IndexedWrite { time: 6, placeholder: 60 }]
   expect index.newest_after("x", -1).map(it => it.time) == [9, 6, 4]
   expect index.newest_after("x", 9).is_empty() and index.newest_after("y", -1).is_empty()
 }

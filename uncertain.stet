@@ -267,12 +267,12 @@ pub fn UncertainMap.assume(edit self, key: K, condition: Condition<K>) fails NoK
   // The worlds that are left are those that meet the condition, and it fails only if none does.
   claim every world: List<K> {
     if succeeds {
-      @allows(world) == ((old self).allows(world) and holds_in(condition, key, world))
+      @allows(world) == ((old self).allows(world) and condition_holds_in(condition, key, world))
     }
   }
 
   claim fails == not any world: List<K> {
-    (old self).allows(world) and holds_in(condition, key, world)
+    (old self).allows(world) and condition_holds_in(condition, key, world)
   } by {
     condition_can_be_met(old self, key, condition)
   }
@@ -306,15 +306,15 @@ pub fn UncertainMap.read<K: Key + Copy + Owned, V: Owned + Copy>(
 ) -> List<Possibility<K, V>> {
   claim every world: List<K> {
     if @allows(world) {
-      picks_out(result, key, world, ordinary_map(@history, world).get(key))
+      one_condition_holds_in(result, key, world, ordinary_map(@history, world).get(key))
     }
   } by {
-    if @allows(world) { answer_is_true(self, key, result, world) }
+    if @allows(world) { one_condition_is_true(self, key, result, world) }
   }
 
   claim every possibility in result {
     any world: List<K> {
-      @allows(world) and holds_in(possibility.condition, key, world)
+      @allows(world) and condition_holds_in(possibility.condition, key, world)
     }
   } by {
     possibility_can_happen(self, key, result, possibility)
@@ -362,7 +362,11 @@ pub fn UncertainMap.read_through<K: Key + Copy + Owned, V: Owned + Copy>(
 
   claim every world: List<K> {
     if @allows(world) {
-      one_holds(result, world, ordinary_map(@history, world).get(world[placeholder.number]))
+      one_outcome_holds_in(
+        result,
+        world,
+        ordinary_map(@history, world).get(world[placeholder.number]),
+      )
     }
   } by {
     if @allows(world) { one_outcome_is_true(self, placeholder, result, world) }
@@ -496,22 +500,26 @@ spec fn UncertainMap.stands_for_later_write(
   every one: List<K> {
     every other: List<K> {
       if @allows(one)
-          and holds_in(newer, key, one)
+          and condition_holds_in(newer, key, one)
           and @allows(other)
-          and holds_in(older, key, other) {
+          and condition_holds_in(older, key, other) {
         last_write_to(key, @history, one) > last_write_to(key, @history, other)
       }
     }
   }
 }
 
-spec fn holds_in<K: Key + Copy + Owned>(condition: Condition<K>, key: K, world: [K]) -> Bool {
+spec fn condition_holds_in<K: Key + Copy + Owned>(
+  condition: Condition<K>,
+  key: K,
+  world: [K],
+) -> Bool {
   (if condition.hit() is some(hit) { world.get(hit.number) == key } else { true })
     and every miss in condition.misses() { world.get(miss.number) != key }
 }
 
 // Whether exactly one condition holds in a world, and it's the one for the true value.
-spec fn picks_out<K: Key + Copy + Owned, V: Owned>(
+spec fn one_condition_holds_in<K: Key + Copy + Owned, V: Owned>(
   answer: [Possibility<K, V>],
   key: K,
   world: [K],
@@ -519,7 +527,7 @@ spec fn picks_out<K: Key + Copy + Owned, V: Owned>(
 ) -> Bool {
   any i, possibility in answer {
     identical(possibility.value, truth)
-      and every j, other in answer { holds_in(other.condition, key, world) == (j == i) }
+      and every j, other in answer { condition_holds_in(other.condition, key, world) == (j == i) }
   }
 }
 
@@ -529,11 +537,11 @@ spec fn outcome_holds_in<K: Key + Copy + Owned, V: Owned>(
 ) -> Bool {
   world.get(outcome.through.number) is some(key)
     and outcome.condition(key) is some(condition)
-    and holds_in(condition, key, world)
+    and condition_holds_in(condition, key, world)
 }
 
 // Whether exactly one outcome holds in a world, and it's the one for the true value.
-spec fn one_holds<K: Key + Copy + Owned, V: Owned>(
+spec fn one_outcome_holds_in<K: Key + Copy + Owned, V: Owned>(
   answer: [Outcome<K, V>],
   world: [K],
   truth: V?,

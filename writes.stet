@@ -301,8 +301,11 @@ internal fn Writes.read_through<K: Key + Copy + Owned, V: Owned + Copy>(
     }
 
     prove identical(all.get(time), some(conditions))
-    prove every key: K { identical(listed(all, time, key), conditions.get(key)) }
-    value = @value_at(conditions.key_at(0), time)
+    prove every key: K {
+      identical(condition_under(all, time, key), conditions.get(key))
+    }
+
+    value = @value_written_at(conditions.key_at(0), time)
     found.push(Outcome.new(value, time, placeholder, conditions))
   }
 
@@ -346,18 +349,18 @@ fn Writes.conditions_by_time(
       invariant every time, conditions in by_time { time >= -1 and not conditions.is_empty() }
       invariant every k: K {
         every t: Int {
-          k == key or identical(listed(by_time, t, k), listed(before, t, k))
+          k == key or identical(condition_under(by_time, t, k), condition_under(before, t, k))
         }
       }
 
       invariant every t: Int {
-        if listed(by_time, t, key) is some(condition) {
+        if condition_under(by_time, t, key) is some(condition) {
           @is_condition(placeholder, key, t, labels, condition)
         }
       }
 
       invariant every j in 0..at {
-        listed(by_time, possibilities[j].value else -1, key) is not none
+        condition_under(by_time, possibilities[j].value else -1, key) is not none
       }
 
       by_time.get_or_insert(possibility.value else -1, Map())[key] = possibility.condition
@@ -421,7 +424,7 @@ internal fn Writes.time_of(self, placeholder: Number) -> Int {
 }
 
 // The value of the key's pending write that was made at this time, or else its certain value.
-fn Writes.value_at<K: Key + Copy + Owned, V: Owned + Copy>(self, key: K, time: Int) -> V? {
+fn Writes.value_written_at<K: Key + Copy + Owned, V: Owned + Copy>(self, key: K, time: Int) -> V? {
   number = @index.at(key, time) else return @certain.get(key)
   some(@pending[number].value)
 }
@@ -549,7 +552,7 @@ internal spec fn Writes.is_after(self, placeholder: Number, key: K, time: Int) -
   @write_at(placeholder, key) is some(write) and write.time > time
 }
 
-spec fn listed<K: Key + Copy + Owned>(
+spec fn condition_under<K: Key + Copy + Owned>(
   by_time: Map<Int, Map<K, Condition<K>>>,
   time: Int,
   key: K,
@@ -568,7 +571,7 @@ spec fn Writes.lists_key(
   by_time: Map<Int, Map<K, Condition<K>>>,
 ) -> Bool {
   every time: Int {
-    if listed(by_time, time, key) is some(condition) {
+    if condition_under(by_time, time, key) is some(condition) {
       is_listed and @is_condition(placeholder, key, time, labels, condition)
     } else {
       not (is_listed and @might_hold(placeholder, key, time))

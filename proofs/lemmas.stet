@@ -30,7 +30,7 @@ proof fn last_write_is_kept<K: Key + Copy + Owned, V: Owned>(
 }
 
 // The condition that holds is that of the first contender to hit the key.
-proof fn answer_is_true<K: Key + Copy + Owned, V: Owned>(
+proof fn one_condition_is_true<K: Key + Copy + Owned, V: Owned>(
   map: UncertainMap<K, V>,
   key: K,
   answer: [Possibility<K, V>],
@@ -38,14 +38,14 @@ proof fn answer_is_true<K: Key + Copy + Owned, V: Owned>(
 ) {
   require map.writes.is_answer(key, answer), map.allows(world)
 
-  claim picks_out(answer, key, world, ordinary_map(map.history, world).get(key))
+  claim one_condition_holds_in(answer, key, world, ordinary_map(map.history, world).get(key))
 
   last_write_is_kept(map, key, world)
   contenders = answer[answer.size - 1].condition.misses()
   first = contenders.find_where(p => world.get(p.number) == key) else contenders.size
-  prove holds_in(answer[first].condition, key, world)
+  prove condition_holds_in(answer[first].condition, key, world)
   prove every i, possibility in answer {
-    i == first or not holds_in(possibility.condition, key, world)
+    i == first or not condition_holds_in(possibility.condition, key, world)
   } by {
     if i > first {
       prove possibility.condition.misses()[first] == contenders[first]
@@ -67,14 +67,14 @@ proof fn condition_picks_its_write<K: Key + Copy + Owned, V: Owned>(
 ) {
   require map.writes.is_answer(key, answer), 0 <= i < answer.size
 
-  claim if map.allows(world) and holds_in(answer[i].condition, key, world) {
+  claim if map.allows(world) and condition_holds_in(answer[i].condition, key, world) {
     last_write_to(key, map.history, world) == match answer[i].condition.hit() {
       some(hit) => map.writes.time_of(hit.number)
       none => map.writes.certain_time(key)
     }
   }
 
-  if map.allows(world) and holds_in(answer[i].condition, key, world) {
+  if map.allows(world) and condition_holds_in(answer[i].condition, key, world) {
     last_write_is_kept(map, key, world)
     contenders = answer[answer.size - 1].condition.misses()
     prove every j in 0..i { world.get(contenders[j].number) != key } by {
@@ -97,9 +97,9 @@ proof fn earlier_possibility_is_newer<K: Key + Copy + Owned, V: Owned>(
   prove every one: List<K> {
     every other: List<K> {
       if map.allows(one)
-          and holds_in(answer[j].condition, key, one)
+          and condition_holds_in(answer[j].condition, key, one)
           and map.allows(other)
-          and holds_in(answer[i].condition, key, other) {
+          and condition_holds_in(answer[i].condition, key, other) {
         last_write_to(key, map.history, one) > last_write_to(key, map.history, other)
       }
     }
@@ -145,11 +145,11 @@ proof fn possibility_can_happen<K: Key + Copy + Owned, V: Owned>(
   require any each in answer { identical(each, possibility) }
 
   claim any world: List<K> {
-    map.allows(world) and holds_in(possibility.condition, key, world)
+    map.allows(world) and condition_holds_in(possibility.condition, key, world)
   }
 
   world = world_where(map, key, possibility.condition.hit()?.number)
-  prove map.allows(world) and holds_in(possibility.condition, key, world)
+  prove map.allows(world) and condition_holds_in(possibility.condition, key, world)
 }
 
 proof fn certain_can_be_seen<K: Key + Copy + Owned, V: Owned>(map: UncertainMap<K, V>, key: K) {
@@ -336,12 +336,13 @@ proof fn condition_can_be_met<K: Key + Copy + Owned, V: Owned>(
 
   spec can_miss = every miss in condition.misses() { not map.must_be(:through(miss.number), key) }
 
-  claim (can_hit and can_miss)
-    == any world: List<K> { map.allows(world) and holds_in(condition, key, world) }
+  claim (can_hit and can_miss) == any world: List<K> {
+    map.allows(world) and condition_holds_in(condition, key, world)
+  }
 
   all_miss = map.candidates.map(keys => other_than(key, keys))
   met = if condition.hit() is some(hit) { all_miss.with_item_at(hit.number, key) } else { all_miss }
-  prove if can_hit and can_miss { map.allows(met) and holds_in(condition, key, met) }
+  prove if can_hit and can_miss { map.allows(met) and condition_holds_in(condition, key, met) }
 }
 
 // Wherever the assumed condition holds, the key's last write is the same one. Each possibility
@@ -358,7 +359,7 @@ internal proof fn assumed_write_is_certain<K: Key + Copy + Owned, V: Owned>(
   require map.writes.is_answer(key, after), identical(map.history, wider.history)
   require every world: List<K> {
     if map.allows(world) {
-      wider.allows(world) and holds_in(before[at].condition, key, world)
+      wider.allows(world) and condition_holds_in(before[at].condition, key, world)
     }
   }
 
@@ -373,6 +374,6 @@ internal proof fn assumed_write_is_certain<K: Key + Copy + Owned, V: Owned>(
     last_write_is_kept(map, key, one_hits)
   }
 
-  answer_is_true(wider, key, before, all_miss)
-  answer_is_true(map, key, after, all_miss)
+  one_condition_is_true(wider, key, before, all_miss)
+  one_condition_is_true(map, key, after, all_miss)
 }

@@ -32,7 +32,8 @@ proof fn condition_means_last_write<K: Key + Copy + Owned, V: Owned>(
   require map.allows(world), world.get(p) == key
   require map.writes.is_condition(p, key, time, map.labels, condition)
 
-  claim holds_in(condition, key, world) == (last_write_to(key, map.history, world) == time)
+  claim condition_holds_in(condition, key, world)
+    == (last_write_to(key, map.history, world) == time)
 
   last_write_is_kept(map, key, world)
   last_write_is_offered(map, p, key, world)
@@ -130,7 +131,7 @@ proof fn one_outcome_is_true<K: Key + Copy + Owned, V: Owned>(
 
   spec key = world[placeholder.number]
 
-  claim one_holds(answer, world, ordinary_map(map.history, world).get(key))
+  claim one_outcome_holds_in(answer, world, ordinary_map(map.history, world).get(key))
 
   last = last_write_to(key, map.history, world)
   last_write_is_offered(map, placeholder.number, key, world)
@@ -185,7 +186,7 @@ proof fn outcome_can_happen<K: Key + Copy + Owned, V: Owned>(
   condition = outcome.conditions[key]
   prove map.writes.is_condition(placeholder.number, key, outcome.time, map.labels, condition)
   world = world_where(map, key, condition.hit()?.number).with_item_at(placeholder.number, key)
-  prove holds_in(condition, key, world)
+  prove condition_holds_in(condition, key, world)
 }
 
 // Whether two outcomes are for the same write, and the earlier has all of the other's keys.
@@ -215,7 +216,11 @@ internal proof fn outcome_was_offered_before<K: Key + Copy + Owned, V: Owned>(
   require wider.owns(placeholder)
   require every world: List<K> {
     if wider.allows(world) {
-      one_holds(before, world, ordinary_map(wider.history, world).get(world[placeholder.number]))
+      one_outcome_holds_in(
+        before,
+        world,
+        ordinary_map(wider.history, world).get(world[placeholder.number]),
+      )
     }
   }
 

@@ -87,7 +87,7 @@ fn trial_to_follow(steps: [Step], values: [Value; 5]) -> Trial<Text, Int> {
 }
 
 fn Trial.holds_value(self, world: [K], key: K, value: V) -> Bool {
-  @value_or_none(@model.outcome(world).get(key) else -1) == value
+  @value_or_none(@model.last_writes(world).get(key) else -1) == value
 }
 
 // Each world in which the test is true is allowed by one of the branches, and no other world is.

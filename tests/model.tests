@@ -19,16 +19,16 @@ pub fn Model.worlds(self) -> List<List<K>> {
 }
 
 // The position of each key's last write.
-pub fn Model.outcome(self, world: [K]) -> Map<K, Int> {
-  var outcome = Map<K, Int>()
+pub fn Model.last_writes(self, world: [K]) -> Map<K, Int> {
+  var last_writes = Map<K, Int>()
   for position, target in @writes {
     match target {
-      :known(key) => outcome[key] = position
-      :through(number) => outcome[world[number]] = position
+      :known(key) => last_writes[key] = position
+      :through(number) => last_writes[world[number]] = position
     }
   }
 
-  outcome
+  last_writes
 }
 
 // The positions of the writes that can be a key's last, newest first. The list ends with one that

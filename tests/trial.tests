@@ -261,32 +261,32 @@ fn Trial.written_through(self, position: Int) -> Placeholder {
 
 fn Trial.compare_in_every_world(self) {
   worlds = @model.worlds()
-  outcomes = worlds.map(world => @model.outcome(world))
-  for key in @keys { @compare_read(key, worlds, outcomes) }
-  for p in @placeholders { @compare_read_through(p, worlds, outcomes) }
-  expect @map.keys() == Set.of(outcomes.flat_map(outcome => outcome.keys()))
+  last_writes = worlds.map(world => @model.last_writes(world))
+  for key in @keys { @compare_read(key, worlds, last_writes) }
+  for p in @placeholders { @compare_read_through(p, worlds, last_writes) }
+  expect @map.keys() == Set.of(last_writes.flat_map(it => it.keys()))
 
   // The writes that are kept are just those that some world shows.
-  expect @map.write_count() == Set.of(outcomes.flat_map(outcome => outcome.values())).size
+  expect @map.write_count() == Set.of(last_writes.flat_map(it => it.values())).size
 
-  is_decided = outcomes.all(outcome => outcome == outcomes[0])
-  contents = Map.of_pairs(outcomes[0].map((key, position) => (key, @value(position))))
+  is_decided = last_writes.all(it => it == last_writes[0])
+  contents = Map.of_pairs(last_writes[0].map((key, position) => (key, @value(position))))
   expect @map.to_map() == if is_decided { some(contents) } else { none }
 }
 
-fn Trial.compare_read(self, key: K, worlds: [List<K>], outcomes: [Map<K, Int>]) {
+fn Trial.compare_read(self, key: K, worlds: [List<K>], last_writes: [Map<K, Int>]) {
   possibilities = @map.read(key)
 
   // There's one for each write that can be the key's last, newest first, and nothing else.
-  last_writes = outcomes.map(outcome => outcome.get(key) else -1)
-  offered = Set.of(last_writes).keys().sorted().reversed()
+  last_at_key = last_writes.map(it => it.get(key) else -1)
+  offered = Set.of(last_at_key).keys().sorted().reversed()
   expect possibilities.map(it => it.value) == offered.map(position => @value_or_none(position))
 
   // In each world exactly one condition holds, and it's that of the true last write.
   for at, world in worlds {
     for i, possibility in possibilities {
       holds = possibility.condition.holds(p => world[p.number] == key)
-      expect holds == (offered[i] == last_writes[at])
+      expect holds == (offered[i] == last_at_key[at])
     }
   }
 }
@@ -295,23 +295,24 @@ fn Trial.compare_read_through(
   self,
   placeholder: Placeholder,
   worlds: [List<K>],
-  contents: [Map<K, Int>],
+  last_writes: [Map<K, Int>],
 ) {
   answer = @map.read_through(placeholder)
 
   // There's one for each write that can be the last at the placeholder's key, newest first.
-  last_writes =
-    List.filled_by(worlds.size, at => { contents[at].get(worlds[at][placeholder.number]) else -1 })
+  last_at_key = List.filled_by(worlds.size, at => {
+    last_writes[at].get(worlds[at][placeholder.number]) else -1
+  })
 
-  offered = Set.of(last_writes).keys().sorted().reversed()
+  offered = Set.of(last_at_key).keys().sorted().reversed()
   expect answer.map(it => it.value) == offered.map(position => @value_or_none(position))
 
   // Each holds in just the worlds where its write is that one, and its keys are those worlds'.
   for i, outcome in answer {
     var keys = Set<K>()
     for at, world in worlds {
-      expect outcome.holds(p => world[p.number]) == (offered[i] == last_writes[at])
-      if offered[i] == last_writes[at] { keys.add(world[placeholder.number]) }
+      expect outcome.holds(p => world[p.number]) == (offered[i] == last_at_key[at])
+      if offered[i] == last_at_key[at] { keys.add(world[placeholder.number]) }
     }
 
     expect outcome.keys() == keys
