@@ -1,27 +1,28 @@
 // What the map's answers are judged against: every write that was ever made, given in order to an
 // ordinary map. Only proofs use this, so the program keeps none of it.
 //
-// A "world" is one way that the placeholders could turn out. It lists their keys, by number.
+// A "choice" is one way that the placeholders could turn out, as in README.md. It lists their keys,
+// by number.
 
 import ./answers { Number }
 
 internal spec type Target<K: Key + Copy + Owned> = known(K) | through(Number)
 internal spec data Write<K: Key + Copy + Owned, V: Owned> { target: Target<K>, value: V }
 
-internal spec fn Target.key_in(self, world: [K]) -> K? {
+internal spec fn Target.key_in(self, choice: [K]) -> K? {
   match self {
     :known(key) => key
-    :through(number) => world.get(number)
+    :through(number) => choice.get(number)
   }
 }
 
 internal spec fn ordinary_map<K: Key + Copy + Owned, V: Owned>(
   history: [Write<K, V>],
-  world: [K],
+  choice: [K],
 ) -> SpecMap<K, V> {
   last = history.last() else return SpecMap<K, V>()
-  before = ordinary_map(history[..history.size - 1], world)
-  key = last.target.key_in(world) else return before
+  before = ordinary_map(history[..history.size - 1], choice)
+  key = last.target.key_in(choice) else return before
   before.with_entry(key, last.value)
 }
 
@@ -29,17 +30,17 @@ internal spec fn ordinary_map<K: Key + Copy + Owned, V: Owned>(
 internal spec fn last_write_to<K: Key + Copy + Owned, V: Owned>(
   key: K,
   history: [Write<K, V>],
-  world: [K],
+  choice: [K],
 ) -> Int {
   claim -1 <= result < history.size
-  claim result == -1 or history[result].target.key_in(world) == key
-  claim every time in result + 1..history.size { history[time].target.key_in(world) != key }
+  claim result == -1 or history[result].target.key_in(choice) == key
+  claim every time in result + 1..history.size { history[time].target.key_in(choice) != key }
   claim identical(
-    ordinary_map(history, world).get(key),
+    ordinary_map(history, choice).get(key),
     if result == -1 { none } else { some(history[result].value) },
   )
 
   last = history.last() else return -1
-  if last.target.key_in(world) == key { return history.size - 1 }
-  last_write_to(key, history[..history.size - 1], world)
+  if last.target.key_in(choice) == key { return history.size - 1 }
+  last_write_to(key, history[..history.size - 1], choice)
 }

@@ -264,15 +264,15 @@ pub fn UncertainMap.assume(edit self, key: K, condition: Condition<K>) fails NoK
     identical(self, old self)
   }
 
-  // The worlds that are left are those that meet the condition, and it fails only if none does.
-  claim every world: List<K> {
+  // The choices that are left are those that meet the condition, and it fails only if none does.
+  claim every choice: List<K> {
     if succeeds {
-      @allows(world) == ((old self).allows(world) and condition_holds_in(condition, key, world))
+      @allows(choice) == ((old self).allows(choice) and condition_holds_in(condition, key, choice))
     }
   }
 
-  claim fails == not any world: List<K> {
-    (old self).allows(world) and condition_holds_in(condition, key, world)
+  claim fails == not any choice: List<K> {
+    (old self).allows(choice) and condition_holds_in(condition, key, choice)
   } by {
     condition_can_be_met(old self, key, condition)
   }
@@ -304,17 +304,17 @@ pub fn UncertainMap.read<K: Key + Copy + Owned, V: Owned + Copy>(
   self,
   key: K,
 ) -> List<Possibility<K, V>> {
-  claim every world: List<K> {
-    if @allows(world) {
-      one_condition_holds_in(result, key, world, ordinary_map(@history, world).get(key))
+  claim every choice: List<K> {
+    if @allows(choice) {
+      one_condition_holds_in(result, key, choice, ordinary_map(@history, choice).get(key))
     }
   } by {
-    if @allows(world) { one_condition_is_true(self, key, result, world) }
+    if @allows(choice) { one_condition_is_true(self, key, result, choice) }
   }
 
   claim every possibility in result {
-    any world: List<K> {
-      @allows(world) and condition_holds_in(possibility.condition, key, world)
+    any choice: List<K> {
+      @allows(choice) and condition_holds_in(possibility.condition, key, choice)
     }
   } by {
     possibility_can_happen(self, key, result, possibility)
@@ -360,16 +360,16 @@ pub fn UncertainMap.read_through<K: Key + Copy + Owned, V: Owned + Copy>(
 ) -> List<Outcome<K, V>> {
   require @owns(placeholder)
 
-  claim every world: List<K> {
-    if @allows(world) {
+  claim every choice: List<K> {
+    if @allows(choice) {
       one_outcome_holds_in(
         result,
-        world,
-        ordinary_map(@history, world).get(world[placeholder.number]),
+        choice,
+        ordinary_map(@history, choice).get(choice[placeholder.number]),
       )
     }
   } by {
-    if @allows(world) { one_outcome_is_true(self, placeholder, result, world) }
+    if @allows(choice) { one_outcome_is_true(self, placeholder, result, choice) }
   }
 
   // Each has a key, and can happen under each of its keys.
@@ -427,14 +427,14 @@ pub fn UncertainMap.to_map<K: Key + Copy + Owned, V: Owned + Copy>(self) -> Map<
     unsettled_writes_are_pending(self)
   }
 
-  claim every world: List<K> {
+  claim every choice: List<K> {
     every key: K {
-      if result is some(contents) and @allows(world) {
-        identical(contents.get(key), ordinary_map(@history, world).get(key))
+      if result is some(contents) and @allows(choice) {
+        identical(contents.get(key), ordinary_map(@history, choice).get(key))
       }
     }
   } by {
-    if @allows(world) { last_write_is_kept(self, key, world) }
+    if @allows(choice) { last_write_is_kept(self, key, choice) }
   }
 
   prove every p, write in @writes.pending { @writes.write_at(p, write.reach.key_at(0)) is not none }
@@ -467,30 +467,31 @@ pub proof fn kept_writes_matter<K: Key + Copy + Owned, V: Owned>(map: UncertainM
 
 // The claims above are written in these terms.
 
-// Whether a world gives each placeholder one of its possible keys.
-spec fn UncertainMap.allows(self, world: [K]) -> Bool {
-  world.size == @candidates.size and every number, keys in @candidates { keys.has(world[number]) }
+// Whether a choice gives each placeholder one of its possible keys.
+spec fn UncertainMap.allows(self, choice: [K]) -> Bool {
+  choice.size == @candidates.size and every number, keys in @candidates { keys.has(choice[number]) }
 }
 
-// Whether there's a world in which the ordinary map has a key.
+// Whether there's a choice under which the ordinary map has a key.
 spec fn UncertainMap.might_hold_a_value(self, key: K) -> Bool {
-  any world: List<K> { @allows(world) and ordinary_map(@history, world).has(key) }
+  any choice: List<K> { @allows(choice) and ordinary_map(@history, choice).has(key) }
 }
 
-// Whether there's a world in which a key ends up holding the write that was made at this time.
+// Whether there's a choice under which a key ends up holding the write that was made at this time.
 spec fn UncertainMap.can_be_seen(self, key: K, time: Int) -> Bool {
-  any world: List<K> {
-    @allows(world) and last_write_to(key, @history, world) == time
+  any choice: List<K> {
+    @allows(choice) and last_write_to(key, @history, choice) == time
   }
 }
 
-// Whether there's a world in which some key ends up holding the write that was made at this time.
+// Whether there's a choice under which some key ends up holding the write that was made at this
+// time.
 spec fn UncertainMap.matters(self, time: Int) -> Bool {
   any key: K { @can_be_seen(key, time) }
 }
 
-// Whether a key's last write is later in any world that meets `newer` than in any that meets
-// `older`.
+// Whether a key's last write is later under any choice that meets `newer` than under any that
+// meets `older`.
 spec fn UncertainMap.stands_for_later_write(
   self,
   key: K,
@@ -512,57 +513,59 @@ spec fn UncertainMap.stands_for_later_write(
 spec fn condition_holds_in<K: Key + Copy + Owned>(
   condition: Condition<K>,
   key: K,
-  world: [K],
+  choice: [K],
 ) -> Bool {
-  (if condition.hit() is some(hit) { world.get(hit.number) == key } else { true })
-    and every miss in condition.misses() { world.get(miss.number) != key }
+  (if condition.hit() is some(hit) { choice.get(hit.number) == key } else { true })
+    and every miss in condition.misses() { choice.get(miss.number) != key }
 }
 
-// Whether exactly one condition holds in a world, and it's the one for the true value.
+// Whether exactly one condition holds under a choice, and it's the one for the true value.
 spec fn one_condition_holds_in<K: Key + Copy + Owned, V: Owned>(
   answer: [Possibility<K, V>],
   key: K,
-  world: [K],
+  choice: [K],
   truth: V?,
 ) -> Bool {
   any i, possibility in answer {
     identical(possibility.value, truth)
-      and every j, other in answer { condition_holds_in(other.condition, key, world) == (j == i) }
+      and every j, other in answer { condition_holds_in(other.condition, key, choice) == (j == i) }
   }
 }
 
 spec fn outcome_holds_in<K: Key + Copy + Owned, V: Owned>(
   outcome: Outcome<K, V>,
-  world: [K],
+  choice: [K],
 ) -> Bool {
-  world.get(outcome.through.number) is some(key)
+  choice.get(outcome.through.number) is some(key)
     and outcome.condition(key) is some(condition)
-    and condition_holds_in(condition, key, world)
+    and condition_holds_in(condition, key, choice)
 }
 
-// Whether exactly one outcome holds in a world, and it's the one for the true value.
+// Whether exactly one outcome holds under a choice, and it's the one for the true value.
 spec fn one_outcome_holds_in<K: Key + Copy + Owned, V: Owned>(
   answer: [Outcome<K, V>],
-  world: [K],
+  choice: [K],
   truth: V?,
 ) -> Bool {
   any i, outcome in answer {
     identical(outcome.value, truth)
-      and every j, other in answer { outcome_holds_in(other, world) == (j == i) }
+      and every j, other in answer { outcome_holds_in(other, choice) == (j == i) }
   }
 }
 
-// Whether there's a world in which an outcome holds, and its placeholder is this key.
+// Whether there's a choice under which an outcome holds, and its placeholder is this key.
 spec fn UncertainMap.can_happen(self, outcome: Outcome<K, V>, key: K) -> Bool {
-  any world: List<K> {
-    @allows(world) and world.get(outcome.through.number) == key and outcome_holds_in(outcome, world)
+  any choice: List<K> {
+    @allows(choice)
+      and choice.get(outcome.through.number) == key
+      and outcome_holds_in(outcome, choice)
   }
 }
 
 spec fn UncertainMap.stands_for_its_write(self, outcome: Outcome<K, V>) -> Bool {
-  identical(outcome.value, @history.get(outcome.time)?.value) and every world: List<K> {
-    if @allows(world) and world.get(outcome.through.number) is some(key) {
-      outcome_holds_in(outcome, world) == (last_write_to(key, @history, world) == outcome.time)
+  identical(outcome.value, @history.get(outcome.time)?.value) and every choice: List<K> {
+    if @allows(choice) and choice.get(outcome.through.number) is some(key) {
+      outcome_holds_in(outcome, choice) == (last_write_to(key, @history, choice) == outcome.time)
     }
   }
 }

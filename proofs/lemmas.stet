@@ -1,25 +1,25 @@
-// Why the claims in uncertain.stet about worlds follow from the claims on its type.
+// Why the claims in uncertain.stet about choices follow from the claims on its type.
 
 part of uncertain
 
-// In any world, the last write to a key is its certain one, or else a pending one that hits it.
+// Under any choice, the last write to a key is its certain one, or else a pending one that hits it.
 proof fn last_write_is_kept<K: Key + Copy + Owned, V: Owned>(
   map: UncertainMap<K, V>,
   key: K,
-  world: [K],
+  choice: [K],
 ) {
-  require map.allows(world)
+  require map.allows(choice)
 
-  spec last = last_write_to(key, map.history, world)
+  spec last = last_write_to(key, map.history, choice)
 
   claim last >= map.writes.certain_time(key)
   claim every p: Number {
-    if map.writes.write_at(p, key) is some(write) and world[p] == key { write.time <= last }
+    if map.writes.write_at(p, key) is some(write) and choice[p] == key { write.time <= last }
   }
 
   claim if last > map.writes.certain_time(key) {
     map.history[last].target is :through(p)
-      and world[p] == key
+      and choice[p] == key
       and map.writes.write_at(p, key) is some(write)
       and write.time == last
   }
@@ -34,25 +34,25 @@ proof fn one_condition_is_true<K: Key + Copy + Owned, V: Owned>(
   map: UncertainMap<K, V>,
   key: K,
   answer: [Possibility<K, V>],
-  world: [K],
+  choice: [K],
 ) {
-  require map.writes.is_answer(key, answer), map.allows(world)
+  require map.writes.is_answer(key, answer), map.allows(choice)
 
-  claim one_condition_holds_in(answer, key, world, ordinary_map(map.history, world).get(key))
+  claim one_condition_holds_in(answer, key, choice, ordinary_map(map.history, choice).get(key))
 
-  last_write_is_kept(map, key, world)
+  last_write_is_kept(map, key, choice)
   contenders = answer[answer.size - 1].condition.misses()
-  first = contenders.find_where(p => world.get(p.number) == key) else contenders.size
-  prove condition_holds_in(answer[first].condition, key, world)
+  first = contenders.find_where(p => choice.get(p.number) == key) else contenders.size
+  prove condition_holds_in(answer[first].condition, key, choice)
   prove every i, possibility in answer {
-    i == first or not condition_holds_in(possibility.condition, key, world)
+    i == first or not condition_holds_in(possibility.condition, key, choice)
   } by {
     if i > first {
       prove possibility.condition.misses()[first] == contenders[first]
     }
   }
 
-  prove identical(answer[first].value, ordinary_map(map.history, world).get(key)) by {
+  prove identical(answer[first].value, ordinary_map(map.history, choice).get(key)) by {
     cases first < contenders.size
   }
 }
@@ -63,21 +63,21 @@ proof fn condition_picks_its_write<K: Key + Copy + Owned, V: Owned>(
   key: K,
   answer: [Possibility<K, V>],
   i: Int,
-  world: [K],
+  choice: [K],
 ) {
   require map.writes.is_answer(key, answer), 0 <= i < answer.size
 
-  claim if map.allows(world) and condition_holds_in(answer[i].condition, key, world) {
-    last_write_to(key, map.history, world) == match answer[i].condition.hit() {
+  claim if map.allows(choice) and condition_holds_in(answer[i].condition, key, choice) {
+    last_write_to(key, map.history, choice) == match answer[i].condition.hit() {
       some(hit) => map.writes.time_of(hit.number)
       none => map.writes.certain_time(key)
     }
   }
 
-  if map.allows(world) and condition_holds_in(answer[i].condition, key, world) {
-    last_write_is_kept(map, key, world)
+  if map.allows(choice) and condition_holds_in(answer[i].condition, key, choice) {
+    last_write_is_kept(map, key, choice)
     contenders = answer[answer.size - 1].condition.misses()
-    prove every j in 0..i { world.get(contenders[j].number) != key } by {
+    prove every j in 0..i { choice.get(contenders[j].number) != key } by {
       prove answer[i].condition.misses()[j] == contenders[j]
     }
   }
@@ -109,7 +109,7 @@ proof fn earlier_possibility_is_newer<K: Key + Copy + Owned, V: Owned>(
   }
 }
 
-// One of a set's keys, which isn't `key` if there's a choice.
+// One of a set's keys, which isn't `key` unless that's the only one.
 spec fn other_than<K: Key + Copy + Owned>(key: K, keys: Set<K>) -> K {
   claim keys.is_empty() or keys.has(result)
   claim keys.size <= 1 or result != key
@@ -118,8 +118,8 @@ spec fn other_than<K: Key + Copy + Owned>(key: K, keys: Set<K>) -> K {
   if keys.size > 1 and keys.key_at(0) == key { keys.key_at(1) } else { keys.key_at(0) }
 }
 
-// A world in which `hit` is the key, and no other unsettled placeholder is.
-spec fn world_where<K: Key + Copy + Owned, V: Owned>(
+// A choice under which `hit` is the key, and no other unsettled placeholder is.
+spec fn choice_where<K: Key + Copy + Owned, V: Owned>(
   map: UncertainMap<K, V>,
   key: K,
   hit: Number?,
@@ -144,18 +144,18 @@ proof fn possibility_can_happen<K: Key + Copy + Owned, V: Owned>(
   require map.writes.is_answer(key, answer)
   require any each in answer { identical(each, possibility) }
 
-  claim any world: List<K> {
-    map.allows(world) and condition_holds_in(possibility.condition, key, world)
+  claim any choice: List<K> {
+    map.allows(choice) and condition_holds_in(possibility.condition, key, choice)
   }
 
-  world = world_where(map, key, possibility.condition.hit()?.number)
-  prove map.allows(world) and condition_holds_in(possibility.condition, key, world)
+  choice = choice_where(map, key, possibility.condition.hit()?.number)
+  prove map.allows(choice) and condition_holds_in(possibility.condition, key, choice)
 }
 
 proof fn certain_can_be_seen<K: Key + Copy + Owned, V: Owned>(map: UncertainMap<K, V>, key: K) {
   claim map.can_be_seen(key, map.writes.certain_time(key))
 
-  last_write_is_kept(map, key, world_where(map, key, none))
+  last_write_is_kept(map, key, choice_where(map, key, none))
 }
 
 proof fn pending_can_be_seen<K: Key + Copy + Owned, V: Owned>(
@@ -167,7 +167,7 @@ proof fn pending_can_be_seen<K: Key + Copy + Owned, V: Owned>(
 
   claim map.can_be_seen(key, map.writes.time_of(p))
 
-  last_write_is_kept(map, key, world_where(map, key, p))
+  last_write_is_kept(map, key, choice_where(map, key, p))
 }
 
 proof fn value_needs_a_kept_write<K: Key + Copy + Owned, V: Owned>(
@@ -177,21 +177,21 @@ proof fn value_needs_a_kept_write<K: Key + Copy + Owned, V: Owned>(
   claim map.might_hold_a_value(key)
     == (map.writes.certain.has(key) or any _, write in map.writes.pending { write.reach.has(key) })
 
-  prove every world: List<K> {
-    if map.allows(world) and ordinary_map(map.history, world).has(key) {
+  prove every choice: List<K> {
+    if map.allows(choice) and ordinary_map(map.history, choice).has(key) {
       map.writes.certain.has(key) or any _, write in map.writes.pending { write.reach.has(key) }
     }
   } by {
-    last_write_is_kept(map, key, world)
+    last_write_is_kept(map, key, choice)
   }
 
   prove every p, write in map.writes.pending {
     if write.reach.has(key) { map.might_hold_a_value(key) }
   } by {
-    last_write_is_kept(map, key, world_where(map, key, p))
+    last_write_is_kept(map, key, choice_where(map, key, p))
   }
 
-  last_write_is_kept(map, key, world_where(map, key, none))
+  last_write_is_kept(map, key, choice_where(map, key, none))
 }
 
 // The converse of `kept_writes_matter`.
@@ -209,15 +209,15 @@ proof fn seen_write_is_kept<K: Key + Copy + Owned, V: Owned>(
         and write.time == time)
   }
 
-  prove every world: List<K> {
-    if map.allows(world) and last_write_to(key, map.history, world) == time {
+  prove every choice: List<K> {
+    if map.allows(choice) and last_write_to(key, map.history, choice) == time {
       time == map.writes.certain_time(key)
         or (map.history[time].target is :through(p)
           and map.writes.write_at(p, key) is some(write)
           and write.time == time)
     }
   } by {
-    last_write_is_kept(map, key, world)
+    last_write_is_kept(map, key, choice)
   }
 }
 
@@ -258,7 +258,7 @@ proof fn kept_times_differ<K: Key + Copy + Owned, V: Owned>(map: UncertainMap<K,
     map.may_be(map.history[map.writes.certain_time(key)].target, key)
       and not map.is_unsettled(map.history[map.writes.certain_time(key)].target)
   } by {
-    last_write_is_kept(map, key, world_where(map, key, none))
+    last_write_is_kept(map, key, choice_where(map, key, none))
   }
 
   prove every p, write in map.writes.pending {
@@ -336,8 +336,8 @@ proof fn condition_can_be_met<K: Key + Copy + Owned, V: Owned>(
 
   spec can_miss = every miss in condition.misses() { not map.must_be(:through(miss.number), key) }
 
-  claim (can_hit and can_miss) == any world: List<K> {
-    map.allows(world) and condition_holds_in(condition, key, world)
+  claim (can_hit and can_miss) == any choice: List<K> {
+    map.allows(choice) and condition_holds_in(condition, key, choice)
   }
 
   all_miss = map.candidates.map(keys => other_than(key, keys))
@@ -357,19 +357,19 @@ internal proof fn assumed_write_is_certain<K: Key + Copy + Owned, V: Owned>(
 ) {
   require wider.writes.is_answer(key, before), 0 <= at < before.size
   require map.writes.is_answer(key, after), identical(map.history, wider.history)
-  require every world: List<K> {
-    if map.allows(world) {
-      wider.allows(world) and condition_holds_in(before[at].condition, key, world)
+  require every choice: List<K> {
+    if map.allows(choice) {
+      wider.allows(choice) and condition_holds_in(before[at].condition, key, choice)
     }
   }
 
   claim after.size == 1 and identical(after[0].value, before[at].value)
 
-  all_miss = world_where(map, key, none)
+  all_miss = choice_where(map, key, none)
   condition_picks_its_write(wider, key, before, at, all_miss)
   last_write_is_kept(map, key, all_miss)
   if after[0].condition.hit() is some(hit) {
-    one_hits = world_where(map, key, hit.number)
+    one_hits = choice_where(map, key, hit.number)
     condition_picks_its_write(wider, key, before, at, one_hits)
     last_write_is_kept(map, key, one_hits)
   }

@@ -1,22 +1,22 @@
-// Why the claims of `read_through` about worlds follow from what it finds among the kept writes.
+// Why the claims of `read_through` about choices follow from what it finds among the kept writes.
 
 part of uncertain
 
-// In any world, the last write to a placeholder's key is one that the read looks at.
+// Under any choice, the last write to a placeholder's key is one that the read looks at.
 proof fn last_write_is_offered<K: Key + Copy + Owned, V: Owned>(
   map: UncertainMap<K, V>,
   p: Number,
   key: K,
-  world: [K],
+  choice: [K],
 ) {
-  require map.allows(world), world.get(p) == key
+  require map.allows(choice), choice.get(p) == key
 
-  claim map.writes.might_hold(p, key, last_write_to(key, map.history, world))
+  claim map.writes.might_hold(p, key, last_write_to(key, map.history, choice))
 
-  last_write_is_kept(map, key, world)
+  last_write_is_kept(map, key, choice)
   if map.writes.pending.get(p) is some(own) {
     prove map.writes.write_at(p, own.reach.key_at(0)) is not none
-    prove map.history[own.time].target.key_in(world) == key
+    prove map.history[own.time].target.key_in(choice) == key
   }
 }
 
@@ -27,25 +27,25 @@ proof fn condition_means_last_write<K: Key + Copy + Owned, V: Owned>(
   key: K,
   time: Int,
   condition: Condition<K>,
-  world: [K],
+  choice: [K],
 ) {
-  require map.allows(world), world.get(p) == key
+  require map.allows(choice), choice.get(p) == key
   require map.writes.is_condition(p, key, time, map.labels, condition)
 
-  claim condition_holds_in(condition, key, world)
-    == (last_write_to(key, map.history, world) == time)
+  claim condition_holds_in(condition, key, choice)
+    == (last_write_to(key, map.history, choice) == time)
 
-  last_write_is_kept(map, key, world)
-  last_write_is_offered(map, p, key, world)
+  last_write_is_kept(map, key, choice)
+  last_write_is_offered(map, p, key, choice)
 }
 
 proof fn outcome_means_last_write<K: Key + Copy + Owned, V: Owned>(
   map: UncertainMap<K, V>,
   placeholder: Placeholder,
   outcome: Outcome<K, V>,
-  world: [K],
+  choice: [K],
 ) {
-  require map.owns(placeholder), map.allows(world)
+  require map.owns(placeholder), map.allows(choice)
   require map.writes.is_outcome(
     placeholder,
     map.candidates[placeholder.number],
@@ -53,13 +53,14 @@ proof fn outcome_means_last_write<K: Key + Copy + Owned, V: Owned>(
     outcome,
   )
 
-  spec key = world[placeholder.number]
+  spec key = choice[placeholder.number]
 
-  claim outcome_holds_in(outcome, world) == (last_write_to(key, map.history, world) == outcome.time)
+  claim outcome_holds_in(outcome, choice)
+    == (last_write_to(key, map.history, choice) == outcome.time)
 
-  last_write_is_offered(map, placeholder.number, key, world)
+  last_write_is_offered(map, placeholder.number, key, choice)
   if outcome.condition(key) is some(condition) {
-    condition_means_last_write(map, placeholder.number, key, outcome.time, condition, world)
+    condition_means_last_write(map, placeholder.number, key, outcome.time, condition, choice)
   }
 }
 
@@ -106,12 +107,12 @@ proof fn outcome_stands_for_its_write<K: Key + Copy + Owned, V: Owned>(
 
   first = outcome.conditions.key_at(0)
   held_value_was_written(map, placeholder.number, first, outcome.time)
-  prove every world: List<K> {
-    if map.allows(world) and world.get(outcome.through.number) is some(key) {
-      outcome_holds_in(outcome, world) == (last_write_to(key, map.history, world) == outcome.time)
+  prove every choice: List<K> {
+    if map.allows(choice) and choice.get(outcome.through.number) is some(key) {
+      outcome_holds_in(outcome, choice) == (last_write_to(key, map.history, choice) == outcome.time)
     }
   } by {
-    outcome_means_last_write(map, placeholder, outcome, world)
+    outcome_means_last_write(map, placeholder, outcome, choice)
   }
 }
 
@@ -119,9 +120,9 @@ proof fn one_outcome_is_true<K: Key + Copy + Owned, V: Owned>(
   map: UncertainMap<K, V>,
   placeholder: Placeholder,
   answer: [Outcome<K, V>],
-  world: [K],
+  choice: [K],
 ) {
-  require map.owns(placeholder), map.allows(world)
+  require map.owns(placeholder), map.allows(choice)
   require map.writes.is_answer_through(
     placeholder,
     map.candidates[placeholder.number],
@@ -129,15 +130,15 @@ proof fn one_outcome_is_true<K: Key + Copy + Owned, V: Owned>(
     answer,
   )
 
-  spec key = world[placeholder.number]
+  spec key = choice[placeholder.number]
 
-  claim one_outcome_holds_in(answer, world, ordinary_map(map.history, world).get(key))
+  claim one_outcome_holds_in(answer, choice, ordinary_map(map.history, choice).get(key))
 
-  last = last_write_to(key, map.history, world)
-  last_write_is_offered(map, placeholder.number, key, world)
+  last = last_write_to(key, map.history, choice)
+  last_write_is_offered(map, placeholder.number, key, choice)
   i = answer.find_where(outcome => outcome.time == last) else -1
-  prove every j, outcome in answer { outcome_holds_in(outcome, world) == (j == i) } by {
-    outcome_means_last_write(map, placeholder, outcome, world)
+  prove every j, outcome in answer { outcome_holds_in(outcome, choice) == (j == i) } by {
+    outcome_means_last_write(map, placeholder, outcome, choice)
   }
 
   outcome_stands_for_its_write(map, placeholder, answer[i])
@@ -185,8 +186,8 @@ proof fn outcome_can_happen<K: Key + Copy + Owned, V: Owned>(
 
   condition = outcome.conditions[key]
   prove map.writes.is_condition(placeholder.number, key, outcome.time, map.labels, condition)
-  world = world_where(map, key, condition.hit()?.number).with_item_at(placeholder.number, key)
-  prove condition_holds_in(condition, key, world)
+  choice = choice_where(map, key, condition.hit()?.number).with_item_at(placeholder.number, key)
+  prove condition_holds_in(condition, key, choice)
 }
 
 // Whether two outcomes are for the same write, and the earlier has all of the other's keys.
@@ -199,8 +200,8 @@ internal spec fn is_part_of<K: Key + Copy + Owned, V: Owned>(
     and every key, _ in now.conditions { earlier.conditions.has(key) }
 }
 
-// A narrowed map's outcome can happen in some world. The wider map allowed that world too, so one
-// of its outcomes held there, and stood for the same write.
+// A narrowed map's outcome can happen under some choice. The wider map allowed that choice too, so
+// one of its outcomes held under it, and stood for the same write.
 internal proof fn outcome_was_offered_before<K: Key + Copy + Owned, V: Owned>(
   wider: UncertainMap<K, V>,
   map: UncertainMap<K, V>,
@@ -214,12 +215,12 @@ internal proof fn outcome_was_offered_before<K: Key + Copy + Owned, V: Owned>(
   }
 
   require wider.owns(placeholder)
-  require every world: List<K> {
-    if wider.allows(world) {
+  require every choice: List<K> {
+    if wider.allows(choice) {
       one_outcome_holds_in(
         before,
-        world,
-        ordinary_map(wider.history, world).get(world[placeholder.number]),
+        choice,
+        ordinary_map(wider.history, choice).get(choice[placeholder.number]),
       )
     }
   }
@@ -240,10 +241,10 @@ internal proof fn outcome_was_offered_before<K: Key + Copy + Owned, V: Owned>(
   prove every key, _ in now.conditions {
     any earlier in before { earlier.time == now.time and earlier.conditions.has(key) }
   } by {
-    prove every world: List<K> {
-      if map.allows(world)
-          and world.get(now.through.number) == key
-          and outcome_holds_in(now, world) {
+    prove every choice: List<K> {
+      if map.allows(choice)
+          and choice.get(now.through.number) == key
+          and outcome_holds_in(now, choice) {
         any earlier in before { earlier.time == now.time and earlier.conditions.has(key) }
       }
     }

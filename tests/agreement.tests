@@ -9,7 +9,7 @@ const four_keys: List<Int> = [0, 1, 2, 3]
 
 fn distinct_values(steps: [Step]) -> List<Int> { List.filled_by(pile.size + steps.size, n => n) }
 
-test "it agrees with an ordinary map in every world" (steps: List<Step>, pick: Pick) {
+test "it agrees with an ordinary map under every choice" (steps: List<Step>, pick: Pick) {
   Trial { keys: four_keys, values: distinct_values(steps) }.play(steps, pick)
 }
 

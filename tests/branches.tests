@@ -42,8 +42,8 @@ fn Family.apply(edit self, move: Move, label_for: fn(Branch, Pick) -> Int) {
     :start_again(at) => @install(at, Branch { id: @next_id })
     :copy_over(from, to) => @install(to, Branch { ..@branches[from], id: @next_id })
     :make(at) => @make(at)
-    :make_under(at, choice) => {
-      @branches[at].set_label(label_for(@branches[at], choice))
+    :make_under(at, pick) => {
+      @branches[at].set_label(label_for(@branches[at], pick))
       @make(at)
     }
     :set_label(at, label) => @branches[at].set_label(label)
@@ -89,7 +89,7 @@ test "with labels of its own, a map accepts just what it made or inherited" (
   for move in moves {
     // A map may have any label in between, but makes placeholders under three that no other uses.
     safe: Move = if move is :make(at) { :make_under(at, 0) } else { move }
-    family.apply(safe, (branch, choice) => 3 * branch.id + choice)
+    family.apply(safe, (branch, pick) => 3 * branch.id + pick)
     for branch in family.branches {
       for at, made in family.made {
         expect branch.map.owns(made.arguments.placeholder) == branch.lineage.has(at)
@@ -114,7 +114,7 @@ const shared_labels: List<Int> = [0, 1 << 32, Int.min_value()]
 test "whatever the labels, a placeholder is known by its number and its label" (moves: Moves) {
   var family = Family {}
   for move in moves {
-    family.apply(move, (_, choice) => shared_labels[choice])
+    family.apply(move, (_, pick) => shared_labels[pick])
     for branch in family.branches {
       expect branch.map.label == branch.label
       for made in family.made {

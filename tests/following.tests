@@ -86,21 +86,22 @@ fn trial_to_follow(steps: [Step], values: [Value; 5]) -> Trial<Text, Int> {
   trial
 }
 
-fn Trial.holds_value(self, world: [K], key: K, value: V) -> Bool {
-  @value_or_none(@model.last_writes(world).get(key) else -1) == value
+fn Trial.holds_value(self, choice: [K], key: K, value: V) -> Bool {
+  @value_or_none(@model.last_writes(choice).get(key) else -1) == value
 }
 
-// Each world in which the test is true is allowed by one of the branches, and no other world is.
+// Each choice under which the test is true is allowed by one of the branches, and no other choice
+// is.
 fn Trial.expect_split(self, branches: [UncertainMap<K, V>], is_true: fn([K]) -> Bool) {
   allowed = branches.flat_map(branch => {
-    Model { allowed: @placeholders.map(p => branch.possible_keys(p).keys()) }.worlds()
+    Model { allowed: @placeholders.map(p => branch.possible_keys(p).keys()) }.choices()
   })
 
-  expect Set.of(allowed) == Set.of(@model.worlds().filter(world => is_true(world)))
+  expect Set.of(allowed) == Set.of(@model.choices().filter(choice => is_true(choice)))
   expect Set.of(allowed).size == allowed.size
 }
 
-test "following a test of a key leaves just the worlds in which it's true" (
+test "following a test of a key leaves just the choices under which it's true" (
   steps: List<Step>,
   values: [Value; 5],
   value: Value,
@@ -109,11 +110,11 @@ test "following a test of a key leaves just the worlds in which it's true" (
   var last_label = 0
   for key in trial.keys {
     branches = where_key_holds(trial.map, key, value, edit last_label)
-    trial.expect_split(branches, world => trial.holds_value(world, key, value))
+    trial.expect_split(branches, choice => trial.holds_value(choice, key, value))
   }
 }
 
-test "following a test through a placeholder leaves just the worlds in which it's true" (
+test "following a test through a placeholder leaves just the choices under which it's true" (
   steps: List<Step>,
   values: [Value; 5],
   value: Value,
@@ -122,6 +123,6 @@ test "following a test through a placeholder leaves just the worlds in which it'
   var last_label = 0
   for p in trial.placeholders {
     branches = where_pointee_holds(trial.map, p, value, edit last_label)
-    trial.expect_split(branches, world => trial.holds_value(world, world[p.number], value))
+    trial.expect_split(branches, choice => trial.holds_value(choice, choice[p.number], value))
   }
 }

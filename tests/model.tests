@@ -1,6 +1,6 @@
-// A slow model of the map, in the spec's own words. It keeps every write, and tries each way that
-// the placeholders could turn out (each "world") by giving the writes to an ordinary map. Where
-// there are too many worlds, it searches back through the writes instead.
+// A slow model of the map, in the spec's own words. It keeps every write, and tries each choice of
+// keys for the placeholders by giving the writes to an ordinary map. Where there are too many
+// choices, it searches back through the writes instead.
 
 import uncertain { Condition }
 
@@ -9,22 +9,22 @@ pub type Target<K: Key + Copy + Owned> = known(K) | through(Int)
 // It knows a write by its position, so that two writes of an equal value can be told apart.
 pub data Model<K: Key + Copy + Owned> { allowed: List<List<K>> = [], writes: List<Target<K>> = [] }
 
-pub fn Model.worlds(self) -> List<List<K>> {
-  var worlds: List<List<K>> = [[]]
+pub fn Model.choices(self) -> List<List<K>> {
+  var choices: List<List<K>> = [[]]
   for keys in @allowed {
-    worlds = worlds.flat_map(world => keys.map(key => world + [key]))
+    choices = choices.flat_map(choice => keys.map(key => choice + [key]))
   }
 
-  worlds
+  choices
 }
 
 // The position of each key's last write.
-pub fn Model.last_writes(self, world: [K]) -> Map<K, Int> {
+pub fn Model.last_writes(self, choice: [K]) -> Map<K, Int> {
   var last_writes = Map<K, Int>()
   for position, target in @writes {
     match target {
       :known(key) => last_writes[key] = position
-      :through(number) => last_writes[world[number]] = position
+      :through(number) => last_writes[choice[number]] = position
     }
   }
 

@@ -45,9 +45,9 @@ test "a condition says what the other placeholders must be" {
   answer = map.read_through(p)
   expect shown(answer) == ["3: y if #1 is the key", "2: x always, y if #1 isn't the key"]
 
-  world: List<Text> = [each("x", "y"), each("y", "z")]
-  are_both_y = world == ["y", "y"]
-  expect answer.map(it => it.holds(other => world[other.number])) == [are_both_y, not are_both_y]
+  choice: List<Text> = [each("x", "y"), each("y", "z")]
+  are_both_y = choice == ["y", "y"]
+  expect answer.map(it => it.holds(other => choice[other.number])) == [are_both_y, not are_both_y]
 
   map.write(p, 4)
   expect shown(map.read_through(q))

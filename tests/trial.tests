@@ -24,7 +24,7 @@ pub type Step =
   // This picks one of the conditions that have been noted, however stale it is.
   | assume_noted(Pick)
 
-// With four keys, a small trial can have 4^5 worlds, and each is tried after every step.
+// With four keys, a small trial can have 4^5 choices, and each is tried after every step.
 pub table Scale | max_placeholders: Int {
   small         | 5
   large         | 2000
@@ -148,7 +148,7 @@ pub fn Trial.apply(edit self, step: Step) {
 fn one_of<T: Copy>(items: [T], pick: Pick) -> T { items[Int(pick) % items.size] }
 
 fn Trial.assume(edit self, key: K, condition: Condition<K>) {
-  before = if @scale is :small { some(@model.worlds()) } else { none }
+  before = if @scale is :small { some(@model.choices()) } else { none }
   is_accepted = @model.assume(key, condition)
   if is_accepted {
     @map.assume(key, condition)
@@ -156,11 +156,11 @@ fn Trial.assume(edit self, key: K, condition: Condition<K>) {
     expect @map.assume(key, condition) fails NoKeyLeft {}
   }
 
-  // The steps leave just the worlds that meet the condition, and are refused only if none does.
-  worlds = before else return
-  meeting = worlds.filter(world => condition.holds(p => world[p.number] == key))
+  // The steps leave just the choices that meet the condition, and are refused only if none does.
+  choices = before else return
+  meeting = choices.filter(choice => condition.holds(p => choice[p.number] == key))
   expect is_accepted == not meeting.is_empty()
-  if is_accepted { expect @model.worlds() == meeting }
+  if is_accepted { expect @model.choices() == meeting }
 }
 
 fn Trial.make(edit self, keys: [K]) {
@@ -194,10 +194,10 @@ pub fn Trial.compare(self) {
     expect @map.settled_key(placeholder) == if allowed.size == 1 { allowed.first() } else { none }
   }
 
-  // A small trial does both, which shows that the search agrees with the worlds.
+  // A small trial does both, which shows that the search agrees with the choices.
   @compare_with_search()
   for p in @placeholders.first_items(max_read_through) { @compare_through_with_search(p) }
-  if @scale is :small { @compare_in_every_world() }
+  if @scale is :small { @compare_under_every_choice() }
 }
 
 fn Trial.compare_with_search(self) {
@@ -259,14 +259,14 @@ fn Trial.written_through(self, position: Int) -> Placeholder {
   @placeholders[number]
 }
 
-fn Trial.compare_in_every_world(self) {
-  worlds = @model.worlds()
-  last_writes = worlds.map(world => @model.last_writes(world))
-  for key in @keys { @compare_read(key, worlds, last_writes) }
-  for p in @placeholders { @compare_read_through(p, worlds, last_writes) }
+fn Trial.compare_under_every_choice(self) {
+  choices = @model.choices()
+  last_writes = choices.map(choice => @model.last_writes(choice))
+  for key in @keys { @compare_read(key, choices, last_writes) }
+  for p in @placeholders { @compare_read_through(p, choices, last_writes) }
   expect @map.keys() == Set.of(last_writes.flat_map(it => it.keys()))
 
-  // The writes that are kept are just those that some world shows.
+  // The writes that are kept are just those that some choice shows.
   expect @map.write_count() == Set.of(last_writes.flat_map(it => it.values())).size
 
   is_decided = last_writes.all(it => it == last_writes[0])
@@ -274,7 +274,7 @@ fn Trial.compare_in_every_world(self) {
   expect @map.to_map() == if is_decided { some(contents) } else { none }
 }
 
-fn Trial.compare_read(self, key: K, worlds: [List<K>], last_writes: [Map<K, Int>]) {
+fn Trial.compare_read(self, key: K, choices: [List<K>], last_writes: [Map<K, Int>]) {
   possibilities = @map.read(key)
 
   // There's one for each write that can be the key's last, newest first, and nothing else.
@@ -282,10 +282,10 @@ fn Trial.compare_read(self, key: K, worlds: [List<K>], last_writes: [Map<K, Int>
   offered = Set.of(last_at_key).keys().sorted().reversed()
   expect possibilities.map(it => it.value) == offered.map(position => @value_or_none(position))
 
-  // In each world exactly one condition holds, and it's that of the true last write.
-  for at, world in worlds {
+  // Under each choice exactly one condition holds, and it's that of the true last write.
+  for at, choice in choices {
     for i, possibility in possibilities {
-      holds = possibility.condition.holds(p => world[p.number] == key)
+      holds = possibility.condition.holds(p => choice[p.number] == key)
       expect holds == (offered[i] == last_at_key[at])
     }
   }
@@ -294,32 +294,32 @@ fn Trial.compare_read(self, key: K, worlds: [List<K>], last_writes: [Map<K, Int>
 fn Trial.compare_read_through(
   self,
   placeholder: Placeholder,
-  worlds: [List<K>],
+  choices: [List<K>],
   last_writes: [Map<K, Int>],
 ) {
   answer = @map.read_through(placeholder)
 
   // There's one for each write that can be the last at the placeholder's key, newest first.
-  last_at_key = List.filled_by(worlds.size, at => {
-    last_writes[at].get(worlds[at][placeholder.number]) else -1
+  last_at_key = List.filled_by(choices.size, at => {
+    last_writes[at].get(choices[at][placeholder.number]) else -1
   })
 
   offered = Set.of(last_at_key).keys().sorted().reversed()
   expect answer.map(it => it.value) == offered.map(position => @value_or_none(position))
 
-  // Each holds in just the worlds where its write is that one, and its keys are those worlds'.
+  // Each holds for just the choices that make its write the last, and has those choices' keys.
   for i, outcome in answer {
     var keys = Set<K>()
-    for at, world in worlds {
-      expect outcome.holds(p => world[p.number]) == (offered[i] == last_at_key[at])
-      if offered[i] == last_at_key[at] { keys.add(world[placeholder.number]) }
+    for at, choice in choices {
+      expect outcome.holds(p => choice[p.number]) == (offered[i] == last_at_key[at])
+      if offered[i] == last_at_key[at] { keys.add(choice[placeholder.number]) }
     }
 
     expect outcome.keys() == keys
   }
 }
 
-// Settles what's left, and holds the contents to the one world's ordinary map.
+// Settles what's left, and holds the contents to the one choice's ordinary map.
 pub fn Trial.settle_all(edit self, pick: Pick) {
   for number in 0..@placeholders.size {
     allowed = @model.allowed[number]
@@ -328,7 +328,7 @@ pub fn Trial.settle_all(edit self, pick: Pick) {
   }
 
   expect @map.to_map() is not none
-  @compare_in_every_world()
+  @compare_under_every_choice()
 }
 
 pub fn Trial.play(take self, steps: [Step], pick: Pick) {
