@@ -55,8 +55,8 @@ pub type UncertainMap<K: Key + Copy + Owned, V: Owned> {
 
   // A certain value was really written, and can't have gone to another key.
   claim every key: K {
-    if @history.get(@writes.certain_time(key)) is some(write) {
-      @must_be(write.target, key) and identical(@writes.certain.get(key), some(write.value))
+    if @history.get(@writes.certain.time(key)) is some(write) {
+      @must_be(write.target, key) and identical(@writes.certain.values.get(key), some(write.value))
     }
   }
 
@@ -64,7 +64,7 @@ pub type UncertainMap<K: Key + Copy + Owned, V: Owned> {
   // there, or a later one through the same placeholder is.
   claim every time, write in @history {
     every key: K {
-      if time > @writes.certain_time(key) and @may_be(write.target, key) {
+      if time > @writes.certain.time(key) and @may_be(write.target, key) {
         write.target is :through(p) and @writes.write_at(p, key) is some(kept) and kept.time >= time
       }
     }
@@ -438,7 +438,7 @@ pub fn UncertainMap.to_map<K: Key + Copy + Owned, V: Owned + Copy>(self) -> Map<
   }
 
   prove every p, write in @writes.pending { @writes.write_at(p, write.reach.key_at(0)) is not none }
-  if @writes.pending.is_empty() { @writes.certain } else { none }
+  if @writes.pending.is_empty() { @writes.certain.values } else { none }
 }
 
 // The number of writes that are being kept, each of which some key might hold.
@@ -447,13 +447,13 @@ pub fn UncertainMap.write_count(self) -> Int {
     kept_writes_are_counted_once(self)
   }
 
-  @writes.certain.size + @writes.pending.size
+  @writes.certain.values.size + @writes.pending.size
 }
 
 // A write is kept only while some key could still hold it.
 pub proof fn kept_writes_matter<K: Key + Copy + Owned, V: Owned>(map: UncertainMap<K, V>) {
-  claim every key, _ in map.writes.certain {
-    map.can_be_seen(key, map.writes.certain_time(key))
+  claim every key, _ in map.writes.certain.values {
+    map.can_be_seen(key, map.writes.certain.time(key))
   } by {
     certain_can_be_seen(map, key)
   }

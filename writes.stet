@@ -2,6 +2,7 @@
 // where each write might still be seen.
 
 import ./answers { Condition, Number, Placeholder, Possibility }
+import ./certain { Certain }
 import ./index { Index }
 import ./outcomes { Outcome }
 import ./room
@@ -11,9 +12,8 @@ import ./room
 internal data Pending<K: Key + Copy + Owned, V: Owned> { time: Int, value: V, reach: Set<K> }
 
 internal type Writes<K: Key + Copy + Owned, V: Owned> {
-  // The latest value that was certainly written to each key. It's older than every pending write
-  // that reaches the key.
-  internal readonly certain: Map<K, V>,
+  // A key's certain value is older than every pending write that reaches the key.
+  internal readonly certain: Certain<K, V>,
 
   // Writes through one placeholder all go to the same key, so only its latest can matter.
   internal readonly pending: Map<Number, Pending<K, V>>,
@@ -24,14 +24,10 @@ internal type Writes<K: Key + Copy + Owned, V: Owned> {
 
   // The time of the next write.
   internal readonly clock: Int,
-
-  // When each value in `certain` was written, by its position there, which never changes. They're
-  // kept apart so that `certain` can be handed out as it is.
-  certain_times: List<Int>,
 }
-  claim @clock >= 0 and @certain_times.size == @certain.size
+  claim @clock >= 0
   claim every key: K {
-    @certain.has(key) == (@certain_time(key) >= 0) and -1 <= @certain_time(key) < @clock
+    @certain.values.has(key) == (@certain.time(key) >= 0) and -1 <= @certain.time(key) < @clock
   }
 
   // A write is kept only while it reaches some key.
@@ -40,7 +36,7 @@ internal type Writes<K: Key + Copy + Owned, V: Owned> {
   // The index lists just the pending writes, under the keys that they reach.
   claim every placeholder, write in @pending {
     every key in write.reach {
-      @index.at(key, write.time) == placeholder and @certain_time(key) < write.time
+      @index.at(key, write.time) == placeholder and @certain.time(key) < write.time
     }
   }
   claim every key: K {
@@ -52,14 +48,14 @@ internal type Writes<K: Key + Copy + Owned, V: Owned> {
   }
 
 internal fn Writes.new() -> Writes<K, V> {
-  claim result.clock == 0 and result.certain.is_empty() and result.pending.is_empty()
+  claim result.clock == 0 and result.certain.values.is_empty() and result.pending.is_empty()
 
-  Writes { certain: Map(), pending: Map(), index: Index.new(), clock: 0, certain_times: [] }
+  Writes { certain: Certain.new(), pending: Map(), index: Index.new(), clock: 0 }
 }
 
 internal fn Writes.add_certain(edit self, key: K, take value: V) {
   claim @clock == old @clock + 1
-  claim @made_certain(old self, key, old @clock, old value)
+  claim @certain.has_gained(old @certain, key, old @clock, old value)
   claim every p: Number {
     every k: K {
       identical(@write_at(p, k), if k == key { none } else { (old self).write_at(p, k) })
@@ -67,14 +63,14 @@ internal fn Writes.add_certain(edit self, key: K, take value: V) {
   }
 
   @hide_before(key, @clock)
-  put_with_time(edit @certain, edit @certain_times, key, @clock, value)
+  @certain.put(key, @clock, value)
   @clock += 1
 }
 
 internal fn Writes.add_pending(edit self, placeholder: Number, keys: Set<K>, take value: V) {
   require not keys.is_empty()
 
-  claim @clock == old @clock + 1 and @kept_certain(old self)
+  claim @clock == old @clock + 1 and identical(@certain, old @certain)
   claim every p: Number {
     every k: K {
       identical(
@@ -116,7 +112,7 @@ internal fn Writes.add_pending(edit self, placeholder: Number, keys: Set<K>, tak
 
 // Takes a key out of the reach of a placeholder's write, and discards the write if it was the last.
 internal fn Writes.withdraw(edit self, placeholder: Number, key: K) {
-  claim @clock == old @clock and @kept_certain(old self)
+  claim @clock == old @clock and identical(@certain, old @certain)
   claim every p: Number {
     every k: K {
       identical(
@@ -143,18 +139,18 @@ internal fn Writes.confirm(edit self, placeholder: Number, key: K) {
 
   claim @clock == old @clock
   claim if (old self).write_at(placeholder, key) is some(confirmed) {
-    @made_certain(old self, key, confirmed.time, confirmed.value)
+    @certain.has_gained(old @certain, key, confirmed.time, confirmed.value)
   } else {
-    @kept_certain(old self)
+    identical(@certain, old @certain)
   }
 
   claim @hid_before(old self, key, (old self).time_of(placeholder) + 1)
 
   // So a write is only dropped where the certain value is now at least as new.
-  claim every k: K { @certain_time(k) >= (old self).certain_time(k) }
+  claim every k: K { @certain.time(k) >= (old self).certain.time(k) }
   claim every p: Number {
     every k: K {
-      if (old self).write_at(p, k) is some(write) and write.time > @certain_time(k) {
+      if (old self).write_at(p, k) is some(write) and write.time > @certain.time(k) {
         identical(@write_at(p, k), some(write))
       }
     }
@@ -170,47 +166,12 @@ internal fn Writes.confirm(edit self, placeholder: Number, key: K) {
     not other.reach.has(key) or (@write_at(p, key) is not none and other.time > write.time)
   }
 
-  put_with_time(edit @certain, edit @certain_times, key, write.time, write.value)
-}
-
-// When a key's certain value was written, or -1 if it has none.
-internal fn Writes.certain_time(self, key: K) -> Int { time_in(@certain, @certain_times, key) }
-
-fn time_in<K: Key + Copy + Owned, V: Owned>(values: Map<K, V>, times: [Int], key: K) -> Int {
-  proved require times.size == values.size
-
-  at = values.position(key) else return -1
-  times[at]
-}
-
-fn put_with_time<K: Key + Copy + Owned, V: Owned>(
-  edit values: Map<K, V>,
-  edit times: List<Int>,
-  key: K,
-  time: Int,
-  take value: V,
-) {
-  proved require times.size == values.size
-
-  claim times.size == values.size
-  claim every k: K {
-    identical(values.get(k), if k == key { some(old value) } else { (old values).get(k) })
-      and time_in(values, times, k)
-        == if k == key { time } else { time_in(old values, old times, k) }
-  }
-
-  if values.position(key) is some(at) {
-    values.value_at(at) = value
-    times[at] = time
-  } else {
-    values[key] = value
-    times.push(time)
-  }
+  @certain.put(key, write.time, write.value)
 }
 
 // Withdraws from a key all the pending writes that were made before `time`.
 fn Writes.hide_before(edit self, key: K, time: Int) {
-  claim @clock == old @clock and @kept_certain(old self)
+  claim @clock == old @clock and identical(@certain, old @certain)
   claim @hid_before(old self, key, time)
   claim terminates
 
@@ -228,7 +189,7 @@ fn Writes.hide_before(edit self, key: K, time: Int) {
 }
 
 fn Writes.remove_pending(edit self, placeholder: Number) -> Pending<K, V>? {
-  claim @clock == old @clock and @kept_certain(old self)
+  claim @clock == old @clock and identical(@certain, old @certain)
   claim identical(result, (old @pending).get(placeholder))
   claim every p: Number {
     identical(@pending.get(p), if p == placeholder { none } else { (old @pending).get(p) })
@@ -269,7 +230,7 @@ internal fn Writes.read<K: Key + Copy + Owned, V: Owned + Copy>(
 
   numbers = @index.newest_first(key)
   var values: List<V?> = numbers.map(number => some(@pending[number].value))
-  values.push(@certain.get(key))
+  values.push(@certain.values.get(key))
   contenders = numbers.map(number => Placeholder.new(number, labels[number]))
 
   // A placeholder has one pending write, and the index lists each time once.
@@ -415,7 +376,7 @@ fn Writes.read_times(
 
 // When a key was last certainly written to, if a placeholder is that key, or -1 if it never was.
 internal fn Writes.sure_time(self, placeholder: Number, key: K) -> Int {
-  max(@time_of(placeholder), @certain_time(key))
+  max(@time_of(placeholder), @certain.time(key))
 }
 
 // When a placeholder's pending write was made, or -1 if it has none.
@@ -425,20 +386,21 @@ internal fn Writes.time_of(self, placeholder: Number) -> Int {
 
 // The value of the key's pending write that was made at this time, or else its certain value.
 fn Writes.value_written_at<K: Key + Copy + Owned, V: Owned + Copy>(self, key: K, time: Int) -> V? {
-  number = @index.at(key, time) else return @certain.get(key)
+  number = @index.at(key, time) else return @certain.values.get(key)
   some(@pending[number].value)
 }
 
 internal fn Writes.keys(self) -> Set<K> {
   claim every key: K {
-    result.has(key) == (@certain.has(key) or any _, write in @pending { write.reach.has(key) })
+    result.has(key)
+      == (@certain.values.has(key) or any _, write in @pending { write.reach.has(key) })
   }
 
-  var keys = Set.of(@certain.keys())
+  var keys = Set.of(@certain.values.keys())
   for _, write in @pending {
     invariant every key: K {
       keys.has(key)
-        == (@certain.has(key)
+        == (@certain.values.has(key)
           or any p, done in @pending { not _rest.has(p) and done.reach.has(key) })
     }
 
@@ -462,10 +424,6 @@ internal spec fn Writes.is_before(self, placeholder: Number, key: K, time: Int) 
   @write_at(placeholder, key) is some(write) and write.time < time
 }
 
-internal spec fn Writes.kept_certain(self, before: Writes<K, V>) -> Bool {
-  identical(@certain, before.certain) and identical(@certain_times, before.certain_times)
-}
-
 // Whether `key` lost the pending writes from before `time`, and nothing else changed among them.
 internal spec fn Writes.hid_before(self, before: Writes<K, V>, key: K, time: Int) -> Bool {
   every p: Number {
@@ -479,28 +437,12 @@ internal spec fn Writes.hid_before(self, before: Writes<K, V>, key: K, time: Int
   }
 }
 
-// Whether `key` got this certain value, and the other keys kept theirs.
-internal spec fn Writes.made_certain(
-  self,
-  before: Writes<K, V>,
-  key: K,
-  time: Int,
-  value: V,
-) -> Bool {
-  (every k: K {
-    @certain_time(k) == if k == key { time } else { before.certain_time(k) }
-  })
-    and every k: K {
-      identical(@certain.get(k), if k == key { some(value) } else { before.certain.get(k) })
-    }
-}
-
 // Whether these are the pending writes that reach a key, newest first, and then its certain value.
 internal spec fn Writes.is_answer(self, key: K, answer: [Possibility<K, V>]) -> Bool {
   last = answer.last() else return false
   contenders = last.condition.misses()
   answer.size == contenders.size + 1
-    and identical(last.value, @certain.get(key))
+    and identical(last.value, @certain.values.get(key))
     and (every i, possibility in answer {
       possibility.condition.hit() == contenders.get(i)
         and possibility.condition.misses() == contenders[..i]
@@ -600,7 +542,7 @@ internal spec fn Writes.is_outcome(
 }
 
 internal spec fn Writes.held_at(self, key: K, time: Int) -> V? {
-  number = @index.at(key, time) else return @certain.get(key)
+  number = @index.at(key, time) else return @certain.values.get(key)
   @write_at(number, key)?.value
 }
 

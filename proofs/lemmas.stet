@@ -12,19 +12,19 @@ proof fn last_write_is_kept<K: Key + Copy + Owned, V: Owned>(
 
   spec last = last_write_to(key, map.history, choice)
 
-  claim last >= map.writes.certain_time(key)
+  claim last >= map.writes.certain.time(key)
   claim every p: Number {
     if map.writes.write_at(p, key) is some(write) and choice[p] == key { write.time <= last }
   }
 
-  claim if last > map.writes.certain_time(key) {
+  claim if last > map.writes.certain.time(key) {
     map.history[last].target is :through(p)
       and choice[p] == key
       and map.writes.write_at(p, key) is some(write)
       and write.time == last
   }
 
-  if map.history.get(map.writes.certain_time(key)) is some(write) {
+  if map.history.get(map.writes.certain.time(key)) is some(write) {
     if write.target is :known(known) { prove map.may_be(write.target, known) }
   }
 }
@@ -70,7 +70,7 @@ proof fn condition_picks_its_write<K: Key + Copy + Owned, V: Owned>(
   claim if map.allows(choice) and condition_holds_in(answer[i].condition, key, choice) {
     last_write_to(key, map.history, choice) == match answer[i].condition.hit() {
       some(hit) => map.writes.time_of(hit.number)
-      none => map.writes.certain_time(key)
+      none => map.writes.certain.time(key)
     }
   }
 
@@ -153,7 +153,7 @@ proof fn possibility_can_happen<K: Key + Copy + Owned, V: Owned>(
 }
 
 proof fn certain_can_be_seen<K: Key + Copy + Owned, V: Owned>(map: UncertainMap<K, V>, key: K) {
-  claim map.can_be_seen(key, map.writes.certain_time(key))
+  claim map.can_be_seen(key, map.writes.certain.time(key))
 
   last_write_is_kept(map, key, choice_where(map, key, none))
 }
@@ -175,11 +175,13 @@ proof fn value_needs_a_kept_write<K: Key + Copy + Owned, V: Owned>(
   key: K,
 ) {
   claim map.might_hold_a_value(key)
-    == (map.writes.certain.has(key) or any _, write in map.writes.pending { write.reach.has(key) })
+    == (map.writes.certain.values.has(key)
+      or any _, write in map.writes.pending { write.reach.has(key) })
 
   prove every choice: List<K> {
     if map.allows(choice) and ordinary_map(map.history, choice).has(key) {
-      map.writes.certain.has(key) or any _, write in map.writes.pending { write.reach.has(key) }
+      map.writes.certain.values.has(key)
+        or any _, write in map.writes.pending { write.reach.has(key) }
     }
   } by {
     last_write_is_kept(map, key, choice)
@@ -203,7 +205,7 @@ proof fn seen_write_is_kept<K: Key + Copy + Owned, V: Owned>(
   require 0 <= time < map.history.size
 
   claim if map.can_be_seen(key, time) {
-    time == map.writes.certain_time(key)
+    time == map.writes.certain.time(key)
       or (map.history[time].target is :through(p)
         and map.writes.write_at(p, key) is some(write)
         and write.time == time)
@@ -211,7 +213,7 @@ proof fn seen_write_is_kept<K: Key + Copy + Owned, V: Owned>(
 
   prove every choice: List<K> {
     if map.allows(choice) and last_write_to(key, map.history, choice) == time {
-      time == map.writes.certain_time(key)
+      time == map.writes.certain.time(key)
         or (map.history[time].target is :through(p)
           and map.writes.write_at(p, key) is some(write)
           and write.time == time)
@@ -246,7 +248,7 @@ proof fn unsettled_writes_are_pending<K: Key + Copy + Owned, V: Owned>(map: Unce
 
 // When each of the kept writes was made.
 spec fn kept_times<K: Key + Copy + Owned, V: Owned>(map: UncertainMap<K, V>) -> [Int] {
-  spec certain = map.writes.certain.keys().map(key => map.writes.certain_time(key))
+  spec certain = map.writes.certain.values.keys().map(key => map.writes.certain.time(key))
   spec pending = map.writes.pending.keys().map(p => map.writes.time_of(p))
   certain + pending
 }
@@ -254,9 +256,9 @@ spec fn kept_times<K: Key + Copy + Owned, V: Owned>(map: UncertainMap<K, V>) -> 
 proof fn kept_times_differ<K: Key + Copy + Owned, V: Owned>(map: UncertainMap<K, V>) {
   claim kept_times(map).all_distinct(time => time)
 
-  prove every key, _ in map.writes.certain {
-    map.may_be(map.history[map.writes.certain_time(key)].target, key)
-      and not map.is_unsettled(map.history[map.writes.certain_time(key)].target)
+  prove every key, _ in map.writes.certain.values {
+    map.may_be(map.history[map.writes.certain.time(key)].target, key)
+      and not map.is_unsettled(map.history[map.writes.certain.time(key)].target)
   } by {
     last_write_is_kept(map, key, choice_where(map, key, none))
   }
@@ -273,7 +275,7 @@ proof fn kept_times_differ<K: Key + Copy + Owned, V: Owned>(map: UncertainMap<K,
 proof fn kept_times_matter<K: Key + Copy + Owned, V: Owned>(map: UncertainMap<K, V>) {
   claim every time in kept_times(map) { 0 <= time < map.history.size and map.matters(time) }
 
-  prove every key, _ in map.writes.certain { map.matters(map.writes.certain_time(key)) } by {
+  prove every key, _ in map.writes.certain.values { map.matters(map.writes.certain.time(key)) } by {
     certain_can_be_seen(map, key)
   }
 
@@ -296,7 +298,7 @@ proof fn seen_time_is_kept<K: Key + Copy + Owned, V: Owned>(
 
 // The kept times and the times that matter have no repeats, and each list holds all of the other.
 proof fn kept_writes_are_counted_once<K: Key + Copy + Owned, V: Owned>(map: UncertainMap<K, V>) {
-  claim map.writes.certain.size + map.writes.pending.size
+  claim map.writes.certain.values.size + map.writes.pending.size
     == range_list(0, map.history.size).count(time => map.matters(time))
 
   kept = kept_times(map)

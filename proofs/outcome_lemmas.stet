@@ -85,7 +85,7 @@ proof fn own_write_reaches<K: Key + Copy + Owned, V: Owned>(
 ) {
   require map.may_be(:through(p), key)
 
-  claim if map.writes.time_of(p) > map.writes.certain_time(key) {
+  claim if map.writes.time_of(p) > map.writes.certain.time(key) {
     map.writes.write_at(p, key) is not none
   }
 }
