@@ -4,16 +4,11 @@
 import sorted { SortedMap }
 
 import ./answers { Number }
-import ./room
+import ./room { ShrinkingMap }
 
 // A key with no writes has no entry, so that it takes no memory.
-internal type Index<K: Key + Copy + Owned> {
-  by_key: Map<K, SortedMap<Int, Number>>,
-
-  // The most keys that by_key has had since it last gave back its spare room.
-  peak_size: Size = 0,
-}
-  claim every _, timeline in @by_key { timeline.is_valid() }
+internal type Index<K: Key + Copy + Owned> { by_key: ShrinkingMap<K, SortedMap<Int, Number>> }
+  claim every _, timeline in @by_key.entries { timeline.is_valid() }
 
 internal data IndexedWrite { time: Int, placeholder: Number }
 
@@ -22,7 +17,7 @@ internal fn Index.new() -> Index<K> {
     every time: Int { result.at(key, time) is none }
   }
 
-  Index { by_key: Map() }
+  Index { by_key: ShrinkingMap.new() }
 }
 
 internal fn Index.add(edit self, key: K, time: Int, placeholder: Number) {
@@ -49,9 +44,7 @@ internal fn Index.remove(edit self, key: K, time: Int) {
   _ = timeline.remove(time)
 
   // These entries hold no values, so their room can wait longer.
-  if timeline.is_empty() {
-    _ = room.remove(edit @by_key, edit @peak_size, key, slack: 4)
-  }
+  if timeline.is_empty() { _ = @by_key.remove(key, slack: 4) }
 }
 
 // The placeholder of the key's oldest write, if that was made before `time`.

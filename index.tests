@@ -18,7 +18,7 @@ test "a key is forgotten along with its last write" {
   expect index.newest_first("x") == [90, 40]
   index.remove("x", 4)
   index.remove("x", 9)
-  expect index.by_key.is_empty()
+  expect index.by_key.entries.is_empty()
 }
 
 test "a key's later writes can be listed without the earlier ones" {

@@ -405,7 +405,10 @@ pub fn UncertainMap.read_through<K: Key + Copy + Owned, V: Owned + Copy>(
     condition_names_rivals(self, placeholder, outcome, key)
   }
 
-  prove every p, write in @writes.pending { @writes.write_at(p, write.reach.key_at(0)) is not none }
+  prove every p, write in @writes.pending.entries {
+    @writes.write_at(p, write.reach.key_at(0)) is not none
+  }
+
   @writes.read_through(placeholder, @candidates[placeholder.number], @labels)
 }
 
@@ -437,8 +440,11 @@ pub fn UncertainMap.to_map<K: Key + Copy + Owned, V: Owned + Copy>(self) -> Map<
     if @allows(choice) { last_write_is_kept(self, key, choice) }
   }
 
-  prove every p, write in @writes.pending { @writes.write_at(p, write.reach.key_at(0)) is not none }
-  if @writes.pending.is_empty() { @writes.certain.values } else { none }
+  prove every p, write in @writes.pending.entries {
+    @writes.write_at(p, write.reach.key_at(0)) is not none
+  }
+
+  if @writes.pending.entries.is_empty() { @writes.certain.values } else { none }
 }
 
 // The number of writes that are being kept, each of which some key might hold.
@@ -447,7 +453,7 @@ pub fn UncertainMap.write_count(self) -> Int {
     kept_writes_are_counted_once(self)
   }
 
-  @writes.certain.values.size + @writes.pending.size
+  @writes.certain.values.size + @writes.pending.entries.size
 }
 
 // A write is kept only while some key could still hold it.
@@ -458,7 +464,7 @@ pub proof fn kept_writes_matter<K: Key + Copy + Owned, V: Owned>(map: UncertainM
     certain_can_be_seen(map, key)
   }
 
-  claim every p, write in map.writes.pending {
+  claim every p, write in map.writes.pending.entries {
     any key in write.reach { map.can_be_seen(key, write.time) }
   } by {
     pending_can_be_seen(map, write.reach.key_at(0), p)

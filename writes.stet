@@ -5,7 +5,7 @@ import ./answers { Condition, Number, Placeholder, Possibility }
 import ./certain { Certain }
 import ./index { Index }
 import ./outcomes { Outcome }
-import ./room
+import ./room { ShrinkingMap }
 
 // A write whose key isn't known yet. Its reach is the keys that might hold its value: those that
 // its placeholder may be, less those that have certainly been overwritten since.
@@ -16,10 +16,7 @@ internal type Writes<K: Key + Copy + Owned, V: Owned> {
   internal readonly certain: Certain<K, V>,
 
   // Writes through one placeholder all go to the same key, so only its latest can matter.
-  internal readonly pending: Map<Number, Pending<K, V>>,
-
-  // The most writes that `pending` has had since it last gave back its spare room.
-  peak_size: Size = 0,
+  internal readonly pending: ShrinkingMap<Number, Pending<K, V>>,
   index: Index<K>,
 
   // The time of the next write.
@@ -31,10 +28,10 @@ internal type Writes<K: Key + Copy + Owned, V: Owned> {
   }
 
   // A write is kept only while it reaches some key.
-  claim every _, write in @pending { not write.reach.is_empty() and write.time < @clock }
+  claim every _, write in @pending.entries { not write.reach.is_empty() and write.time < @clock }
 
   // The index lists just the pending writes, under the keys that they reach.
-  claim every placeholder, write in @pending {
+  claim every placeholder, write in @pending.entries {
     every key in write.reach {
       @index.at(key, write.time) == placeholder and @certain.time(key) < write.time
     }
@@ -48,9 +45,9 @@ internal type Writes<K: Key + Copy + Owned, V: Owned> {
   }
 
 internal fn Writes.new() -> Writes<K, V> {
-  claim result.clock == 0 and result.certain.values.is_empty() and result.pending.is_empty()
+  claim result.clock == 0 and result.certain.values.is_empty() and result.pending.entries.is_empty()
 
-  Writes { certain: Certain.new(), pending: Map(), index: Index.new(), clock: 0 }
+  Writes { certain: Certain.new(), pending: ShrinkingMap.new(), index: Index.new(), clock: 0 }
 }
 
 internal fn Writes.add_certain(edit self, key: K, take value: V) {
@@ -106,7 +103,7 @@ internal fn Writes.add_pending(edit self, placeholder: Number, keys: Set<K>, tak
 
   // This names a key that shows the reach isn't empty, which the prover is slow to find.
   prove reach.has(keys.key_at(0))
-  @pending[placeholder] = Pending { time: @clock, value, reach }
+  @pending.put(placeholder, Pending { time: @clock, value, reach })
   @clock += 1
 }
 
@@ -129,7 +126,7 @@ internal fn Writes.withdraw(edit self, placeholder: Number, key: K) {
   if not write.reach.swap_remove(key) { return }
   room.trim(edit write.reach)
   @index.remove(key, write.time)
-  if write.reach.is_empty() { _ = room.remove(edit @pending, edit @peak_size, placeholder) }
+  if write.reach.is_empty() { _ = @pending.remove(placeholder) }
 }
 
 // Makes a placeholder's write certain, now that `key` is the only one left in its reach. The write
@@ -160,9 +157,9 @@ internal fn Writes.confirm(edit self, placeholder: Number, key: K) {
   prove write.reach.has(write.reach.key_at(0))
   prove (old self).write_at(placeholder, write.reach.key_at(0)) is not none
   prove write.reach.has(key)
-  prove every _, other in @pending { not other.reach.has(key) or other.time != write.time }
+  prove every _, other in @pending.entries { not other.reach.has(key) or other.time != write.time }
   @hide_before(key, write.time)
-  prove every p, other in @pending {
+  prove every p, other in @pending.entries {
     not other.reach.has(key) or (@write_at(p, key) is not none and other.time > write.time)
   }
 
@@ -195,7 +192,7 @@ fn Writes.remove_pending(edit self, placeholder: Number) -> Pending<K, V>? {
     identical(@pending.get(p), if p == placeholder { none } else { (old @pending).get(p) })
   }
 
-  write = try room.remove(edit @pending, edit @peak_size, placeholder)
+  write = try @pending.remove(placeholder)
   for key in write.reach {
     invariant every k: K {
       every t: Int {
@@ -229,7 +226,7 @@ internal fn Writes.read<K: Key + Copy + Owned, V: Owned + Copy>(
   }
 
   numbers = @index.newest_first(key)
-  var values: List<V?> = numbers.map(number => some(@pending[number].value))
+  var values: List<V?> = numbers.map(number => some(@pending.entries[number].value))
   values.push(@certain.values.get(key))
   contenders = numbers.map(number => Placeholder.new(number, labels[number]))
 
@@ -246,7 +243,7 @@ internal fn Writes.read_through<K: Key + Copy + Owned, V: Owned + Copy>(
   keys: Set<K>,
   labels: [Int],
 ) -> List<Outcome<K, V>> {
-  proved require every p, _ in @pending { p < labels.size }
+  proved require every p, _ in @pending.entries { p < labels.size }
 
   claim @is_answer_through(placeholder, keys, labels, result)
 
@@ -292,7 +289,7 @@ fn Writes.conditions_by_time(
   keys: Set<K>,
   labels: [Int],
 ) -> Map<Int, Map<K, Condition<K>>> {
-  proved require every p, _ in @pending { p < labels.size }
+  proved require every p, _ in @pending.entries { p < labels.size }
 
   claim every time, conditions in result { time >= -1 and not conditions.is_empty() }
   claim every key: K { @lists_key(placeholder, key, labels, keys.has(key), result) }
@@ -339,7 +336,7 @@ fn Writes.read_times(
   key: K,
   labels: [Int],
 ) -> List<Possibility<K, Int>> {
-  proved require every p, _ in @pending { p < labels.size }
+  proved require every p, _ in @pending.entries { p < labels.size }
 
   claim every possibility in result {
     (possibility.value else -1) >= -1
@@ -387,21 +384,21 @@ internal fn Writes.time_of(self, placeholder: Number) -> Int {
 // The value of the key's pending write that was made at this time, or else its certain value.
 fn Writes.value_written_at<K: Key + Copy + Owned, V: Owned + Copy>(self, key: K, time: Int) -> V? {
   number = @index.at(key, time) else return @certain.values.get(key)
-  some(@pending[number].value)
+  some(@pending.entries[number].value)
 }
 
 internal fn Writes.keys(self) -> Set<K> {
   claim every key: K {
     result.has(key)
-      == (@certain.values.has(key) or any _, write in @pending { write.reach.has(key) })
+      == (@certain.values.has(key) or any _, write in @pending.entries { write.reach.has(key) })
   }
 
   var keys = Set.of(@certain.values.keys())
-  for _, write in @pending {
+  for _, write in @pending.entries {
     invariant every key: K {
       keys.has(key)
         == (@certain.values.has(key)
-          or any p, done in @pending { not _rest.has(p) and done.reach.has(key) })
+          or any p, done in @pending.entries { not _rest.has(p) and done.reach.has(key) })
     }
 
     keys.add_all(write.reach)

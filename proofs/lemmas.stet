@@ -176,18 +176,18 @@ proof fn value_needs_a_kept_write<K: Key + Copy + Owned, V: Owned>(
 ) {
   claim map.might_hold_a_value(key)
     == (map.writes.certain.values.has(key)
-      or any _, write in map.writes.pending { write.reach.has(key) })
+      or any _, write in map.writes.pending.entries { write.reach.has(key) })
 
   prove every choice: List<K> {
     if map.allows(choice) and ordinary_map(map.history, choice).has(key) {
       map.writes.certain.values.has(key)
-        or any _, write in map.writes.pending { write.reach.has(key) }
+        or any _, write in map.writes.pending.entries { write.reach.has(key) }
     }
   } by {
     last_write_is_kept(map, key, choice)
   }
 
-  prove every p, write in map.writes.pending {
+  prove every p, write in map.writes.pending.entries {
     if write.reach.has(key) { map.might_hold_a_value(key) }
   } by {
     last_write_is_kept(map, key, choice_where(map, key, p))
@@ -224,11 +224,11 @@ proof fn seen_write_is_kept<K: Key + Copy + Owned, V: Owned>(
 }
 
 proof fn unsettled_writes_are_pending<K: Key + Copy + Owned, V: Owned>(map: UncertainMap<K, V>) {
-  claim map.writes.pending.is_empty() == every time, write in map.history {
+  claim map.writes.pending.entries.is_empty() == every time, write in map.history {
     not (map.is_unsettled(write.target) and map.matters(time))
   }
 
-  if map.writes.pending.is_empty() {
+  if map.writes.pending.entries.is_empty() {
     prove every time, write in map.history {
       every key: K {
         if map.is_unsettled(write.target) { not map.can_be_seen(key, time) }
@@ -240,8 +240,8 @@ proof fn unsettled_writes_are_pending<K: Key + Copy + Owned, V: Owned>(map: Unce
       }
     }
   } else {
-    p = map.writes.pending.key_at(0)
-    write = map.writes.pending[p]
+    p = map.writes.pending.entries.key_at(0)
+    write = map.writes.pending.entries[p]
     pending_can_be_seen(map, write.reach.key_at(0), p)
   }
 }
@@ -249,7 +249,7 @@ proof fn unsettled_writes_are_pending<K: Key + Copy + Owned, V: Owned>(map: Unce
 // When each of the kept writes was made.
 spec fn kept_times<K: Key + Copy + Owned, V: Owned>(map: UncertainMap<K, V>) -> [Int] {
   spec certain = map.writes.certain.values.keys().map(key => map.writes.certain.time(key))
-  spec pending = map.writes.pending.keys().map(p => map.writes.time_of(p))
+  spec pending = map.writes.pending.entries.keys().map(p => map.writes.time_of(p))
   certain + pending
 }
 
@@ -263,7 +263,7 @@ proof fn kept_times_differ<K: Key + Copy + Owned, V: Owned>(map: UncertainMap<K,
     last_write_is_kept(map, key, choice_where(map, key, none))
   }
 
-  prove every p, write in map.writes.pending {
+  prove every p, write in map.writes.pending.entries {
     map.history.get(write.time) is some(made)
       and made.target == :through(p)
       and map.is_unsettled(made.target)
@@ -279,7 +279,9 @@ proof fn kept_times_matter<K: Key + Copy + Owned, V: Owned>(map: UncertainMap<K,
     certain_can_be_seen(map, key)
   }
 
-  prove every p, write in map.writes.pending { write.time >= 0 and map.matters(write.time) } by {
+  prove every p, write in map.writes.pending.entries {
+    write.time >= 0 and map.matters(write.time)
+  } by {
     pending_can_be_seen(map, write.reach.key_at(0), p)
   }
 }
@@ -298,7 +300,7 @@ proof fn seen_time_is_kept<K: Key + Copy + Owned, V: Owned>(
 
 // The kept times and the times that matter have no repeats, and each list holds all of the other.
 proof fn kept_writes_are_counted_once<K: Key + Copy + Owned, V: Owned>(map: UncertainMap<K, V>) {
-  claim map.writes.certain.values.size + map.writes.pending.size
+  claim map.writes.certain.values.size + map.writes.pending.entries.size
     == range_list(0, map.history.size).count(time => map.matters(time))
 
   kept = kept_times(map)
