@@ -10,7 +10,7 @@ part proofs/lemmas, proofs/outcome_lemmas
 import ./answers { Number }
 import ./history { Target, Write, last_write_to, ordinary_map }
 import ./outcomes
-import ./room
+import ./placeholders { Placeholders }
 import ./writes { Writes }
 
 pub type Placeholder = answers.Placeholder
@@ -21,21 +21,15 @@ pub type Outcome<K: Key + Copy + Owned, V: Owned> = outcomes.Outcome<K, V>
 pub type UncertainMap<K: Key + Copy + Owned, V: Owned> {
   // The caller's name for this branch. A copy starts with the same one.
   pub readonly label: Int,
-
-  // The label that each placeholder was made under, and the keys that it may still be, by its
-  // number.
-  labels: List<Int>,
-  candidates: List<Set<K>>,
+  placeholders: Placeholders<K>,
   writes: Writes<K, V>,
 
   // Every write, by its time. Only proofs see this, so it takes no memory.
   history: ProofOnly<List<Write<K, V>>>,
 }
-  claim @labels.size == @candidates.size
-  claim every keys in @candidates { not keys.is_empty() }
   claim @history.size == @writes.clock
   claim every write in @history {
-    if write.target is :through(p) { p < @candidates.size }
+    if write.target is :through(p) { p < @placeholders.candidates.size }
   }
 
   // A pending write was really made, through a placeholder that isn't settled and may be any key
@@ -44,7 +38,7 @@ pub type UncertainMap<K: Key + Copy + Owned, V: Owned> {
     every key: K {
       if @writes.write_at(p, key) is some(write) {
         @may_be(:through(p), key)
-          and @candidates[p].size > 1
+          and @placeholders.candidates[p].size > 1
           and identical(
             @history.get(write.time),
             some(Write { target: :through(p), value: write.value }),
@@ -84,13 +78,12 @@ NoKeyLeft is Shown {
 }
 
 pub fn UncertainMap.new() -> UncertainMap<K, V> {
-  claim result.candidates.is_empty() and result.history.is_empty()
+  claim result.placeholders.candidates.is_empty() and result.history.is_empty()
   claim result.label == 0 and every p: Placeholder { not result.owns(p) }
 
   UncertainMap {
     label: 0,
-    labels: [],
-    candidates: [],
+    placeholders: Placeholders.new(),
     writes: Writes.new(),
     history: proof_only([]),
   }
@@ -109,7 +102,7 @@ pub fn UncertainMap.set_label(edit self, label: Int) {
 pub fn UncertainMap.owns(self, placeholder: Placeholder) -> Bool {
   claim never panics
 
-  @labels.get(placeholder.number) == placeholder.label
+  @placeholders.has(placeholder)
 }
 
 // Makes a placeholder that may be any of these keys, whatever the other placeholders are. A key
@@ -118,13 +111,15 @@ pub fn UncertainMap.placeholder(edit self, keys: [K]) -> Placeholder fails NoKey
   claim fails == keys.is_empty()
   claim identical(@history, old @history) and identical(@writes, old @writes)
   claim if succeeds {
-    result.number == old @candidates.size
+    result.number == old @placeholders.candidates.size
       and result.label == @label
-      and @candidates.size == result.number + 1
-      and identical(@candidates[..result.number], old @candidates)
-      and every key: K { @candidates[result.number].has(key) == keys.has(key) }
+      and @placeholders.candidates.size == result.number + 1
+      and identical(@placeholders.candidates[..result.number], old @placeholders.candidates)
+      and every key: K {
+        @placeholders.candidates[result.number].has(key) == keys.has(key)
+      }
   } else {
-    identical(@candidates, old @candidates)
+    identical(@placeholders.candidates, old @placeholders.candidates)
   }
 
   // The map gains just this placeholder, which it didn't own before.
@@ -134,9 +129,7 @@ pub fn UncertainMap.placeholder(edit self, keys: [K]) -> Placeholder fails NoKey
   }
 
   if keys.is_empty() { fail NoKeyLeft {} }
-  @candidates.push(Set.of(keys))
-  @labels.push(@label)
-  Placeholder.new(@candidates.size - 1, @label)
+  @placeholders.add(keys, @label)
 }
 
 // The keys that a placeholder may still be.
@@ -147,26 +140,26 @@ pub fn UncertainMap.possible_keys(self, placeholder: Placeholder) -> read Set<K>
     result.has(key) == @may_be(:through(placeholder.number), key)
   }
 
-  @candidates[placeholder.number]
+  @placeholders.candidates[placeholder.number]
 }
 
 // Returns a placeholder's key, once it has only one left.
 pub fn UncertainMap.settled_key(self, placeholder: Placeholder) -> K? {
   require @owns(placeholder)
 
-  claim (result is not none) == (@candidates[placeholder.number].size == 1)
+  claim (result is not none) == (@placeholders.candidates[placeholder.number].size == 1)
   claim if result is some(key) {
     @may_be(:through(placeholder.number), key) and @must_be(:through(placeholder.number), key)
   }
 
-  keys = @candidates[placeholder.number]
+  keys = @placeholders.candidates[placeholder.number]
   if keys.size == 1 { keys.key_at(0) } else { none }
 }
 
 // Writes to a key that's known.
 pub fn UncertainMap.put(edit self, key: K, take value: V) {
   claim identical(@history, old @history + [Write { target: :known(key), value: old value }])
-  claim identical(@candidates, old @candidates)
+  claim identical(@placeholders.candidates, old @placeholders.candidates)
 
   @history = proof_only(@history + [Write { target: :known(key), value }])
   @writes.add_certain(key, value)
@@ -180,13 +173,14 @@ pub fn UncertainMap.write(edit self, placeholder: Placeholder, take value: V) {
     @history,
     old @history + [Write { target: :through(placeholder.number), value: old value }],
   )
-  claim identical(@candidates, old @candidates)
+  claim identical(@placeholders.candidates, old @placeholders.candidates)
 
   settled = @settled_key(placeholder)
   @history = proof_only(@history + [Write { target: :through(placeholder.number), value }])
   match settled {
     some(key) => @writes.add_certain(key, value)
-    none => @writes.add_pending(placeholder.number, @candidates[placeholder.number], value)
+    none =>
+      @writes.add_pending(placeholder.number, @placeholders.candidates[placeholder.number], value)
   }
 }
 
@@ -202,9 +196,12 @@ pub fn UncertainMap.narrow(edit self, placeholder: Placeholder, keys: [K]) fails
     identical(self, old self)
   }
 
-  if not keys.any(key => @candidates[placeholder.number].has(key)) { fail NoKeyLeft {} }
+  if not keys.any(key => @placeholders.candidates[placeholder.number].has(key)) {
+    fail NoKeyLeft {}
+  }
+
   allowed = Set.of(keys)
-  before = @candidates[placeholder.number].keys()
+  before = @placeholders.candidates[placeholder.number].keys()
   for at, key in before {
     invariant @narrowed(old self, placeholder, k => keys.has(k) or not before[..at].has(k))
 
@@ -237,13 +234,13 @@ pub fn UncertainMap.rule_out(edit self, placeholder: Placeholder, key: K) fails 
     identical(self, old self)
   }
 
-  edit keys = @candidates[placeholder.number]
-  if not keys.has(key) { return }
-  if keys.size == 1 { fail NoKeyLeft {} }
-  keys.swap_remove(key)
-  room.trim(edit keys)
-  @writes.withdraw(placeholder.number, key)
-  if keys.size == 1 { @writes.confirm(placeholder.number, keys.key_at(0)) }
+  number = placeholder.number
+  if not @placeholders.candidates[number].has(key) { return }
+  if @placeholders.candidates[number].size == 1 { fail NoKeyLeft {} }
+  @placeholders.remove_key(number, key)
+  @writes.withdraw(number, key)
+  left = @placeholders.candidates[number]
+  if left.size == 1 { @writes.confirm(number, left.key_at(0)) }
 }
 
 // Says that a condition from a read of this key holds: its hit is the key, and its misses aren't.
@@ -290,7 +287,7 @@ pub fn UncertainMap.assume(edit self, key: K, condition: Condition<K>) fails NoK
     invariant @assumed(old self, key, condition.hit(), condition.misses()[..at])
 
     // The miss still has some other key, so this step can't fail.
-    spec other = other_than(key, (old @candidates)[miss.number])
+    spec other = other_than(key, (old @placeholders.candidates)[miss.number])
     prove other != key
     prove condition.hit()?.number != miss.number
     prove @may_be(:through(miss.number), other)
@@ -348,7 +345,7 @@ pub fn UncertainMap.read<K: Key + Copy + Owned, V: Owned + Copy>(
       and every j, miss in possibility.condition.misses() { result[j].condition.hit() == miss }
   }
 
-  @writes.read(key, @labels)
+  @writes.read(key, @placeholders)
 }
 
 // Returns what a placeholder's key might hold, whichever key it is: an outcome for each write,
@@ -409,7 +406,7 @@ pub fn UncertainMap.read_through<K: Key + Copy + Owned, V: Owned + Copy>(
     @writes.write_at(p, write.reach.key_at(0)) is not none
   }
 
-  @writes.read_through(placeholder, @candidates[placeholder.number], @labels)
+  @writes.read_through(placeholder, @placeholders.candidates[placeholder.number], @placeholders)
 }
 
 // The keys that might hold a value, in no particular order.
@@ -424,7 +421,7 @@ pub fn UncertainMap.keys(self) -> Set<K> {
 // Returns the contents as an ordinary map, or none while a write to an unknown key is being kept.
 // It's never none once every placeholder is settled.
 pub fn UncertainMap.to_map<K: Key + Copy + Owned, V: Owned + Copy>(self) -> Map<K, V>? {
-  claim if every keys in @candidates { keys.size == 1 } { result is not none }
+  claim if every keys in @placeholders.candidates { keys.size == 1 } { result is not none }
   claim (result is none)
       == any time, write in @history { @is_unsettled(write.target) and @matters(time) } by {
     unsettled_writes_are_pending(self)
@@ -475,7 +472,8 @@ pub proof fn kept_writes_matter<K: Key + Copy + Owned, V: Owned>(map: UncertainM
 
 // Whether a choice gives each placeholder one of its possible keys.
 spec fn UncertainMap.allows(self, choice: [K]) -> Bool {
-  choice.size == @candidates.size and every number, keys in @candidates { keys.has(choice[number]) }
+  choice.size == @placeholders.candidates.size
+    and every number, keys in @placeholders.candidates { keys.has(choice[number]) }
 }
 
 // Whether there's a choice under which the ordinary map has a key.
@@ -587,7 +585,7 @@ spec fn UncertainMap.is_rival(self, other: Placeholder, placeholder: Placeholder
 spec fn UncertainMap.may_be(self, target: Target<K>, key: K) -> Bool {
   match target {
     :known(known) => known == key
-    :through(p) => p < @candidates.size and @candidates[p].has(key)
+    :through(p) => p < @placeholders.candidates.size and @placeholders.candidates[p].has(key)
   }
 }
 
@@ -596,7 +594,7 @@ spec fn UncertainMap.must_be(self, target: Target<K>, key: K) -> Bool {
 }
 
 spec fn UncertainMap.is_unsettled(self, target: Target<K>) -> Bool {
-  target is :through(p) and @candidates.get(p) is some(keys) and keys.size > 1
+  target is :through(p) and @placeholders.candidates.get(p) is some(keys) and keys.size > 1
 }
 
 // Whether one placeholder kept just the keys that pass a test, and the others and the history of
@@ -608,11 +606,12 @@ spec fn UncertainMap.narrowed(
   is_kept: fn(K) -> Bool,
 ) -> Bool {
   identical(@history, before.history)
-    and @candidates.size == before.candidates.size
-    and every number, keys in @candidates {
+    and @placeholders.candidates.size == before.placeholders.candidates.size
+    and every number, keys in @placeholders.candidates {
       every key: K {
         keys.has(key)
-          == (before.candidates[number].has(key) and (number != placeholder.number or is_kept(key)))
+          == (before.placeholders.candidates[number].has(key)
+            and (number != placeholder.number or is_kept(key)))
       }
     }
 }
@@ -627,11 +626,11 @@ spec fn UncertainMap.assumed(
   misses: [Placeholder],
 ) -> Bool {
   identical(@history, before.history)
-    and @candidates.size == before.candidates.size
-    and every number, keys in @candidates {
+    and @placeholders.candidates.size == before.placeholders.candidates.size
+    and every number, keys in @placeholders.candidates {
       every k: K {
         keys.has(k)
-          == (before.candidates[number].has(k)
+          == (before.placeholders.candidates[number].has(k)
             and if k == key {
               every miss in misses { miss.number != number }
             } else {

@@ -5,6 +5,7 @@ import ./answers { Condition, Number, Placeholder, Possibility }
 import ./certain { Certain }
 import ./index { Index }
 import ./outcomes { Outcome }
+import ./placeholders { Placeholders }
 import ./room { ShrinkingMap }
 
 // A write whose key isn't known yet. Its reach is the keys that might hold its value: those that
@@ -211,24 +212,25 @@ fn Writes.remove_pending(edit self, placeholder: Number) -> Pending<K, V>? {
   write
 }
 
-// `labels` has each placeholder's label, by its number.
 internal fn Writes.read<K: Key + Copy + Owned, V: Owned + Copy>(
   self,
   key: K,
-  labels: [Int],
+  placeholders: Placeholders<K>,
 ) -> List<Possibility<K, V>> {
-  proved require every p: Number { @write_at(p, key) is none or p < labels.size }
+  proved require every p: Number {
+    @write_at(p, key) is none or p < placeholders.candidates.size
+  }
 
   claim @is_answer(key, result)
   claim every possibility in result { possibility.condition.key() == key }
   claim every possibility in result {
-    if possibility.condition.hit() is some(hit) { labels.get(hit.number) == hit.label }
+    if possibility.condition.hit() is some(hit) { placeholders.has(hit) }
   }
 
   numbers = @index.newest_first(key)
   var values: List<V?> = numbers.map(number => some(@pending.entries[number].value))
   values.push(@certain.values.get(key))
-  contenders = numbers.map(number => Placeholder.new(number, labels[number]))
+  contenders = numbers.map(number => placeholders.numbered(number))
 
   // A placeholder has one pending write, and the index lists each time once.
   prove every i, number in numbers { @time_of(number) == @index.times(key)[i] }
@@ -241,21 +243,21 @@ internal fn Writes.read_through<K: Key + Copy + Owned, V: Owned + Copy>(
   self,
   placeholder: Placeholder,
   keys: Set<K>,
-  labels: [Int],
+  placeholders: Placeholders<K>,
 ) -> List<Outcome<K, V>> {
-  proved require every p, _ in @pending.entries { p < labels.size }
+  proved require every p, _ in @pending.entries { p < placeholders.candidates.size }
 
-  claim @is_answer_through(placeholder, keys, labels, result)
+  claim @is_answer_through(placeholder, keys, placeholders, result)
 
   var found = List<Outcome<K, V>>()
-  by_time = @conditions_by_time(placeholder.number, keys, labels)
+  by_time = @conditions_by_time(placeholder.number, keys, placeholders)
   spec all = by_time
   for at, (time, conditions) in take by_time.into_list() {
     invariant found.size == at
     invariant every i, outcome in found {
       outcome.time == all.key_at(i)
         and outcome.time >= -1
-        and @is_outcome(placeholder, keys, labels, outcome)
+        and @is_outcome(placeholder, keys, placeholders, outcome)
     }
 
     prove identical(all.get(time), some(conditions))
@@ -287,21 +289,23 @@ fn Writes.conditions_by_time(
   self,
   placeholder: Number,
   keys: Set<K>,
-  labels: [Int],
+  placeholders: Placeholders<K>,
 ) -> Map<Int, Map<K, Condition<K>>> {
-  proved require every p, _ in @pending.entries { p < labels.size }
+  proved require every p, _ in @pending.entries { p < placeholders.candidates.size }
 
   claim every time, conditions in result { time >= -1 and not conditions.is_empty() }
-  claim every key: K { @lists_key(placeholder, key, labels, keys.has(key), result) }
+  claim every key: K {
+    @lists_key(placeholder, key, placeholders, keys.has(key), result)
+  }
 
   var by_time = Map<Int, Map<K, Condition<K>>>()
   for key in keys {
     invariant every time, conditions in by_time { time >= -1 and not conditions.is_empty() }
     invariant every k: K {
-      @lists_key(placeholder, k, labels, keys.has(k) and not _rest.has(k), by_time)
+      @lists_key(placeholder, k, placeholders, keys.has(k) and not _rest.has(k), by_time)
     }
 
-    possibilities = @read_times(placeholder, key, labels)
+    possibilities = @read_times(placeholder, key, placeholders)
     spec before = by_time
     for at, possibility in possibilities {
       invariant every time, conditions in by_time { time >= -1 and not conditions.is_empty() }
@@ -313,7 +317,7 @@ fn Writes.conditions_by_time(
 
       invariant every t: Int {
         if condition_under(by_time, t, key) is some(condition) {
-          @is_condition(placeholder, key, t, labels, condition)
+          @is_condition(placeholder, key, t, placeholders, condition)
         }
       }
 
@@ -334,13 +338,19 @@ fn Writes.read_times(
   self,
   placeholder: Number,
   key: K,
-  labels: [Int],
+  placeholders: Placeholders<K>,
 ) -> List<Possibility<K, Int>> {
-  proved require every p, _ in @pending.entries { p < labels.size }
+  proved require every p, _ in @pending.entries { p < placeholders.candidates.size }
 
   claim every possibility in result {
     (possibility.value else -1) >= -1
-      and @is_condition(placeholder, key, possibility.value else -1, labels, possibility.condition)
+      and @is_condition(
+        placeholder,
+        key,
+        possibility.value else -1,
+        placeholders,
+        possibility.condition,
+      )
   }
 
   claim every time: Int {
@@ -351,7 +361,7 @@ fn Writes.read_times(
 
   sure = @sure_time(placeholder, key)
   later = @index.newest_after(key, sure)
-  contenders = later.map(write => Placeholder.new(write.placeholder, labels[write.placeholder]))
+  contenders = later.map(write => placeholders.numbered(write.placeholder))
   var times: List<Int?> = later.map(write => some(write.time))
   times.push(if sure < 0 { none } else { sure })
   found = answers.possibilities(key, contenders, times)
@@ -468,19 +478,19 @@ internal spec fn Writes.is_condition(
   placeholder: Number,
   key: K,
   time: Int,
-  labels: [Int],
+  placeholders: Placeholders<K>,
   condition: Condition<K>,
 ) -> Bool {
   opaque
   sure = @sure_time(placeholder, key)
   condition.key() == key
     and (if condition.hit() is some(hit) {
-      time > sure and @index.at(key, time) == hit.number and labels.get(hit.number) == hit.label
+      time > sure and @index.at(key, time) == hit.number and placeholders.has(hit)
     } else {
       time == sure
     })
     and (every miss in condition.misses() {
-      @is_after(miss.number, key, time) and labels.get(miss.number) == miss.label
+      @is_after(miss.number, key, time) and placeholders.has(miss)
     })
     and every p: Number {
       not @is_after(p, key, time) or any miss in condition.misses() { miss.number == p }
@@ -505,13 +515,13 @@ spec fn Writes.lists_key(
   self,
   placeholder: Number,
   key: K,
-  labels: [Int],
+  placeholders: Placeholders<K>,
   is_listed: Bool,
   by_time: Map<Int, Map<K, Condition<K>>>,
 ) -> Bool {
   every time: Int {
     if condition_under(by_time, time, key) is some(condition) {
-      is_listed and @is_condition(placeholder, key, time, labels, condition)
+      is_listed and @is_condition(placeholder, key, time, placeholders, condition)
     } else {
       not (is_listed and @might_hold(placeholder, key, time))
     }
@@ -523,7 +533,7 @@ internal spec fn Writes.is_outcome(
   self,
   placeholder: Placeholder,
   keys: Set<K>,
-  labels: [Int],
+  placeholders: Placeholders<K>,
   outcome: Outcome<K, V>,
 ) -> Bool {
   outcome.through == placeholder
@@ -531,7 +541,8 @@ internal spec fn Writes.is_outcome(
     and identical(outcome.value, @held_at(outcome.conditions.key_at(0), outcome.time))
     and every key: K {
       if outcome.condition(key) is some(condition) {
-        keys.has(key) and @is_condition(placeholder.number, key, outcome.time, labels, condition)
+        keys.has(key)
+          and @is_condition(placeholder.number, key, outcome.time, placeholders, condition)
       } else {
         not (keys.has(key) and @might_hold(placeholder.number, key, outcome.time))
       }
@@ -548,10 +559,10 @@ internal spec fn Writes.is_answer_through(
   self,
   placeholder: Placeholder,
   keys: Set<K>,
-  labels: [Int],
+  placeholders: Placeholders<K>,
   answer: [Outcome<K, V>],
 ) -> Bool {
-  (every outcome in answer { @is_outcome(placeholder, keys, labels, outcome) })
+  (every outcome in answer { @is_outcome(placeholder, keys, placeholders, outcome) })
     and (every i, outcome in answer {
       every j in 0..i { answer[j].time > outcome.time }
     })

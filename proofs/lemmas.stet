@@ -131,7 +131,7 @@ spec fn choice_where<K: Key + Copy + Owned, V: Owned>(
     if map.writes.write_at(p, key) is not none { (result[p] == key) == (hit == p) }
   }
 
-  all_miss = map.candidates.map(keys => other_than(key, keys))
+  all_miss = map.placeholders.candidates.map(keys => other_than(key, keys))
   if hit is some(p) { all_miss.with_item_at(p, key) } else { all_miss }
 }
 
@@ -236,7 +236,7 @@ proof fn unsettled_writes_are_pending<K: Key + Copy + Owned, V: Owned>(map: Unce
     } by {
       seen_write_is_kept(map, key, time)
       if write.target is :through(p) {
-        prove map.may_be(write.target, other_than(key, map.candidates[p]))
+        prove map.may_be(write.target, other_than(key, map.placeholders.candidates[p]))
       }
     }
   } else {
@@ -344,7 +344,7 @@ proof fn condition_can_be_met<K: Key + Copy + Owned, V: Owned>(
     map.allows(choice) and condition_holds_in(condition, key, choice)
   }
 
-  all_miss = map.candidates.map(keys => other_than(key, keys))
+  all_miss = map.placeholders.candidates.map(keys => other_than(key, keys))
   met = if condition.hit() is some(hit) { all_miss.with_item_at(hit.number, key) } else { all_miss }
   prove if can_hit and can_miss { map.allows(met) and condition_holds_in(condition, key, met) }
 }

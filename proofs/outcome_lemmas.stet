@@ -30,7 +30,7 @@ proof fn condition_means_last_write<K: Key + Copy + Owned, V: Owned>(
   choice: [K],
 ) {
   require map.allows(choice), choice.get(p) == key
-  require map.writes.is_condition(p, key, time, map.labels, condition)
+  require map.writes.is_condition(p, key, time, map.placeholders, condition)
 
   claim condition_holds_in(condition, key, choice)
     == (last_write_to(key, map.history, choice) == time)
@@ -48,8 +48,8 @@ proof fn outcome_means_last_write<K: Key + Copy + Owned, V: Owned>(
   require map.owns(placeholder), map.allows(choice)
   require map.writes.is_outcome(
     placeholder,
-    map.candidates[placeholder.number],
-    map.labels,
+    map.placeholders.candidates[placeholder.number],
+    map.placeholders,
     outcome,
   )
 
@@ -98,8 +98,8 @@ proof fn outcome_stands_for_its_write<K: Key + Copy + Owned, V: Owned>(
   require map.owns(placeholder)
   require map.writes.is_outcome(
     placeholder,
-    map.candidates[placeholder.number],
-    map.labels,
+    map.placeholders.candidates[placeholder.number],
+    map.placeholders,
     outcome,
   )
 
@@ -125,8 +125,8 @@ proof fn one_outcome_is_true<K: Key + Copy + Owned, V: Owned>(
   require map.owns(placeholder), map.allows(choice)
   require map.writes.is_answer_through(
     placeholder,
-    map.candidates[placeholder.number],
-    map.labels,
+    map.placeholders.candidates[placeholder.number],
+    map.placeholders,
     answer,
   )
 
@@ -153,8 +153,8 @@ proof fn condition_names_rivals<K: Key + Copy + Owned, V: Owned>(
   require map.owns(placeholder), outcome.conditions.has(key)
   require map.writes.is_outcome(
     placeholder,
-    map.candidates[placeholder.number],
-    map.labels,
+    map.placeholders.candidates[placeholder.number],
+    map.placeholders,
     outcome,
   )
 
@@ -164,7 +164,7 @@ proof fn condition_names_rivals<K: Key + Copy + Owned, V: Owned>(
   claim if condition.hit() is some(hit) { map.is_rival(hit, placeholder, key) }
   claim every miss in condition.misses() { map.is_rival(miss, placeholder, key) }
 
-  prove map.writes.is_condition(placeholder.number, key, outcome.time, map.labels, condition)
+  prove map.writes.is_condition(placeholder.number, key, outcome.time, map.placeholders, condition)
 }
 
 // It happens where the placeholder and the condition's hit are the key, and no others are.
@@ -177,15 +177,15 @@ proof fn outcome_can_happen<K: Key + Copy + Owned, V: Owned>(
   require map.owns(placeholder), outcome.conditions.has(key)
   require map.writes.is_outcome(
     placeholder,
-    map.candidates[placeholder.number],
-    map.labels,
+    map.placeholders.candidates[placeholder.number],
+    map.placeholders,
     outcome,
   )
 
   claim map.can_happen(outcome, key)
 
   condition = outcome.conditions[key]
-  prove map.writes.is_condition(placeholder.number, key, outcome.time, map.labels, condition)
+  prove map.writes.is_condition(placeholder.number, key, outcome.time, map.placeholders, condition)
   choice = choice_where(map, key, condition.hit()?.number).with_item_at(placeholder.number, key)
   prove condition_holds_in(condition, key, choice)
 }
@@ -209,9 +209,10 @@ internal proof fn outcome_was_offered_before<K: Key + Copy + Owned, V: Owned>(
   before: [Outcome<K, V>],
   now: Outcome<K, V>,
 ) {
-  require identical(map.history, wider.history), map.candidates.size == wider.candidates.size
-  require every number, keys in map.candidates {
-    every key in keys { wider.candidates[number].has(key) }
+  require identical(map.history, wider.history),
+    map.placeholders.candidates.size == wider.placeholders.candidates.size
+  require every number, keys in map.placeholders.candidates {
+    every key in keys { wider.placeholders.candidates[number].has(key) }
   }
 
   require wider.owns(placeholder)
