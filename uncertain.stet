@@ -11,6 +11,7 @@ import ./answers { Number }
 import ./history { Target, Write, last_write_to, ordinary_map }
 import ./outcomes
 import ./placeholders { Placeholders }
+import ./reads { Reader }
 import ./writes { Writes }
 
 pub type Placeholder = answers.Placeholder
@@ -345,7 +346,7 @@ pub fn UncertainMap.read<K: Key + Copy + Owned, V: Owned + Copy>(
       and every j, miss in possibility.condition.misses() { result[j].condition.hit() == miss }
   }
 
-  @writes.read(key, @placeholders)
+  @reader().read(key)
 }
 
 // Returns what a placeholder's key might hold, whichever key it is: an outcome for each write,
@@ -402,11 +403,15 @@ pub fn UncertainMap.read_through<K: Key + Copy + Owned, V: Owned + Copy>(
     condition_names_rivals(self, placeholder, outcome, key)
   }
 
+  @reader().read_through(placeholder)
+}
+
+fn UncertainMap.reader(self) -> Reader<K, V> {
   prove every p, write in @writes.pending.entries {
     @writes.write_at(p, write.reach.key_at(0)) is not none
   }
 
-  @writes.read_through(placeholder, @placeholders.candidates[placeholder.number], @placeholders)
+  Reader.new(@writes, @placeholders)
 }
 
 // The keys that might hold a value, in no particular order.

@@ -36,7 +36,7 @@ proof fn one_condition_is_true<K: Key + Copy + Owned, V: Owned>(
   answer: [Possibility<K, V>],
   choice: [K],
 ) {
-  require map.writes.is_answer(key, answer), map.allows(choice)
+  require map.reader().is_answer(key, answer), map.allows(choice)
 
   claim one_condition_holds_in(answer, key, choice, ordinary_map(map.history, choice).get(key))
 
@@ -65,7 +65,7 @@ proof fn condition_picks_its_write<K: Key + Copy + Owned, V: Owned>(
   i: Int,
   choice: [K],
 ) {
-  require map.writes.is_answer(key, answer), 0 <= i < answer.size
+  require map.reader().is_answer(key, answer), 0 <= i < answer.size
 
   claim if map.allows(choice) and condition_holds_in(answer[i].condition, key, choice) {
     last_write_to(key, map.history, choice) == match answer[i].condition.hit() {
@@ -90,7 +90,7 @@ proof fn earlier_possibility_is_newer<K: Key + Copy + Owned, V: Owned>(
   j: Int,
   i: Int,
 ) {
-  require map.writes.is_answer(key, answer), 0 <= j < i < answer.size
+  require map.reader().is_answer(key, answer), 0 <= j < i < answer.size
 
   claim map.stands_for_later_write(key, answer[j].condition, answer[i].condition)
 
@@ -141,7 +141,7 @@ proof fn possibility_can_happen<K: Key + Copy + Owned, V: Owned>(
   answer: [Possibility<K, V>],
   possibility: Possibility<K, V>,
 ) {
-  require map.writes.is_answer(key, answer)
+  require map.reader().is_answer(key, answer)
   require any each in answer { identical(each, possibility) }
 
   claim any choice: List<K> {
@@ -359,8 +359,8 @@ internal proof fn assumed_write_is_certain<K: Key + Copy + Owned, V: Owned>(
   at: Int,
   after: [Possibility<K, V>],
 ) {
-  require wider.writes.is_answer(key, before), 0 <= at < before.size
-  require map.writes.is_answer(key, after), identical(map.history, wider.history)
+  require wider.reader().is_answer(key, before), 0 <= at < before.size
+  require map.reader().is_answer(key, after), identical(map.history, wider.history)
   require every choice: List<K> {
     if map.allows(choice) {
       wider.allows(choice) and condition_holds_in(before[at].condition, key, choice)

@@ -11,7 +11,7 @@ proof fn last_write_is_offered<K: Key + Copy + Owned, V: Owned>(
 ) {
   require map.allows(choice), choice.get(p) == key
 
-  claim map.writes.might_hold(p, key, last_write_to(key, map.history, choice))
+  claim map.reader().might_hold(p, key, last_write_to(key, map.history, choice))
 
   last_write_is_kept(map, key, choice)
   if map.writes.pending.get(p) is some(own) {
@@ -30,7 +30,7 @@ proof fn condition_means_last_write<K: Key + Copy + Owned, V: Owned>(
   choice: [K],
 ) {
   require map.allows(choice), choice.get(p) == key
-  require map.writes.is_condition(p, key, time, map.placeholders, condition)
+  require map.reader().is_condition(p, key, time, condition)
 
   claim condition_holds_in(condition, key, choice)
     == (last_write_to(key, map.history, choice) == time)
@@ -46,12 +46,7 @@ proof fn outcome_means_last_write<K: Key + Copy + Owned, V: Owned>(
   choice: [K],
 ) {
   require map.owns(placeholder), map.allows(choice)
-  require map.writes.is_outcome(
-    placeholder,
-    map.placeholders.candidates[placeholder.number],
-    map.placeholders,
-    outcome,
-  )
+  require map.reader().is_outcome(placeholder, outcome)
 
   spec key = choice[placeholder.number]
 
@@ -70,9 +65,9 @@ proof fn held_value_was_written<K: Key + Copy + Owned, V: Owned>(
   key: K,
   time: Int,
 ) {
-  require map.may_be(:through(p), key), map.writes.might_hold(p, key, time)
+  require map.may_be(:through(p), key), map.reader().might_hold(p, key, time)
 
-  claim identical(map.writes.held_at(key, time), map.history.get(time)?.value)
+  claim identical(map.reader().held_at(key, time), map.history.get(time)?.value)
 
   own_write_reaches(map, p, key)
 }
@@ -96,12 +91,7 @@ proof fn outcome_stands_for_its_write<K: Key + Copy + Owned, V: Owned>(
   outcome: Outcome<K, V>,
 ) {
   require map.owns(placeholder)
-  require map.writes.is_outcome(
-    placeholder,
-    map.placeholders.candidates[placeholder.number],
-    map.placeholders,
-    outcome,
-  )
+  require map.reader().is_outcome(placeholder, outcome)
 
   claim map.stands_for_its_write(outcome)
 
@@ -123,12 +113,7 @@ proof fn one_outcome_is_true<K: Key + Copy + Owned, V: Owned>(
   choice: [K],
 ) {
   require map.owns(placeholder), map.allows(choice)
-  require map.writes.is_answer_through(
-    placeholder,
-    map.placeholders.candidates[placeholder.number],
-    map.placeholders,
-    answer,
-  )
+  require map.reader().is_answer_through(placeholder, answer)
 
   spec key = choice[placeholder.number]
 
@@ -151,12 +136,7 @@ proof fn condition_names_rivals<K: Key + Copy + Owned, V: Owned>(
   key: K,
 ) {
   require map.owns(placeholder), outcome.conditions.has(key)
-  require map.writes.is_outcome(
-    placeholder,
-    map.placeholders.candidates[placeholder.number],
-    map.placeholders,
-    outcome,
-  )
+  require map.reader().is_outcome(placeholder, outcome)
 
   spec condition = outcome.conditions[key]
 
@@ -164,7 +144,7 @@ proof fn condition_names_rivals<K: Key + Copy + Owned, V: Owned>(
   claim if condition.hit() is some(hit) { map.is_rival(hit, placeholder, key) }
   claim every miss in condition.misses() { map.is_rival(miss, placeholder, key) }
 
-  prove map.writes.is_condition(placeholder.number, key, outcome.time, map.placeholders, condition)
+  prove map.reader().is_condition(placeholder.number, key, outcome.time, condition)
 }
 
 // It happens where the placeholder and the condition's hit are the key, and no others are.
@@ -175,17 +155,12 @@ proof fn outcome_can_happen<K: Key + Copy + Owned, V: Owned>(
   key: K,
 ) {
   require map.owns(placeholder), outcome.conditions.has(key)
-  require map.writes.is_outcome(
-    placeholder,
-    map.placeholders.candidates[placeholder.number],
-    map.placeholders,
-    outcome,
-  )
+  require map.reader().is_outcome(placeholder, outcome)
 
   claim map.can_happen(outcome, key)
 
   condition = outcome.conditions[key]
-  prove map.writes.is_condition(placeholder.number, key, outcome.time, map.placeholders, condition)
+  prove map.reader().is_condition(placeholder.number, key, outcome.time, condition)
   choice = choice_where(map, key, condition.hit()?.number).with_item_at(placeholder.number, key)
   prove condition_holds_in(condition, key, choice)
 }

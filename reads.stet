@@ -1,0 +1,299 @@
+// Builds the answers to both kinds of read, from the writes that a map keeps.
+
+import ./answers { Condition, Number, Placeholder, Possibility }
+import ./outcomes { Outcome }
+import ./placeholders { Placeholders }
+import ./writes { Writes }
+
+// The parts of a map that a read looks at. The map's own label isn't one of them.
+internal type Reader<K: Key + Copy + Owned, V: Owned> {
+  writes: read Writes<K, V>,
+  placeholders: read Placeholders<K>,
+}
+  claim every p, _ in @writes.pending.entries { p < @placeholders.candidates.size }
+
+internal fn Reader.new(writes: Writes<K, V>, placeholders: Placeholders<K>) -> Reader<K, V> {
+  proved require every p, _ in writes.pending.entries { p < placeholders.candidates.size }
+
+  Reader { writes, placeholders }
+}
+
+internal fn Reader.read<K: Key + Copy + Owned, V: Owned + Copy>(
+  self,
+  key: K,
+) -> List<Possibility<K, V>> {
+  claim @is_answer(key, result)
+  claim every possibility in result { possibility.condition.key() == key }
+  claim every possibility in result {
+    if possibility.condition.hit() is some(hit) { @placeholders.has(hit) }
+  }
+
+  numbers = @writes.index.newest_first(key)
+  var values: List<V?> = numbers.map(number => some(@writes.pending.entries[number].value))
+  values.push(@writes.certain.values.get(key))
+  contenders = numbers.map(number => @placeholders.numbered(number))
+
+  // A placeholder has one pending write, and the index lists each time once.
+  prove every i, number in numbers { @writes.time_of(number) == @writes.index.times(key)[i] }
+  prove answers.has_no_repeats(contenders)
+  answers.possibilities(key, contenders, values)
+}
+
+internal fn Reader.read_through<K: Key + Copy + Owned, V: Owned + Copy>(
+  self,
+  placeholder: Placeholder,
+) -> List<Outcome<K, V>> {
+  proved require @placeholders.has(placeholder)
+
+  claim @is_answer_through(placeholder, result)
+
+  var found = List<Outcome<K, V>>()
+  by_time = @conditions_by_time(placeholder.number)
+  spec all = by_time
+  for at, (time, conditions) in take by_time.into_list() {
+    invariant found.size == at
+    invariant every i, outcome in found {
+      outcome.time == all.key_at(i) and outcome.time >= -1 and @is_outcome(placeholder, outcome)
+    }
+
+    prove identical(all.get(time), some(conditions))
+    prove every key: K {
+      identical(condition_under(all, time, key), conditions.get(key))
+    }
+
+    value = @value_written_at(conditions.key_at(0), time)
+    found.push(Outcome.new(value, time, placeholder, conditions))
+  }
+
+  prove every time, _ in all {
+    any outcome in found { outcome.time == time }
+  }
+
+  prove found.all_distinct(outcome => outcome.time)
+  found.sort_by_int(outcome => -outcome.time)
+  prove every time, _ in all {
+    any outcome in found { outcome.time == time }
+  }
+
+  prove found.all_distinct(outcome => outcome.time)
+  found
+}
+
+// For each write that a placeholder's key might hold, the keys that it may be under and the
+// condition for each. A write is known by its time, and -1 stands for none.
+fn Reader.conditions_by_time(self, placeholder: Number) -> Map<Int, Map<K, Condition<K>>> {
+  proved require placeholder < @placeholders.candidates.size
+
+  claim every time, conditions in result { time >= -1 and not conditions.is_empty() }
+  claim every key: K {
+    @lists_key(placeholder, key, @placeholders.candidates[placeholder].has(key), result)
+  }
+
+  keys = @placeholders.candidates[placeholder]
+  var by_time = Map<Int, Map<K, Condition<K>>>()
+  for key in keys {
+    invariant every time, conditions in by_time { time >= -1 and not conditions.is_empty() }
+    invariant every k: K {
+      @lists_key(placeholder, k, keys.has(k) and not _rest.has(k), by_time)
+    }
+
+    possibilities = @read_times(placeholder, key)
+    spec before = by_time
+    for at, possibility in possibilities {
+      invariant every time, conditions in by_time { time >= -1 and not conditions.is_empty() }
+      invariant every k: K {
+        every t: Int {
+          k == key or identical(condition_under(by_time, t, k), condition_under(before, t, k))
+        }
+      }
+
+      invariant every t: Int {
+        if condition_under(by_time, t, key) is some(condition) {
+          @is_condition(placeholder, key, t, condition)
+        }
+      }
+
+      invariant every j in 0..at {
+        condition_under(by_time, possibilities[j].value else -1, key) is not none
+      }
+
+      by_time.get_or_insert(possibility.value else -1, Map())[key] = possibility.condition
+    }
+  }
+
+  by_time
+}
+
+// Reads a key, supposing that a placeholder is that key. It gives each write's time in place of its
+// value, so that a value that's under many keys isn't copied for each.
+fn Reader.read_times(self, placeholder: Number, key: K) -> List<Possibility<K, Int>> {
+  claim every possibility in result {
+    (possibility.value else -1) >= -1
+      and @is_condition(placeholder, key, possibility.value else -1, possibility.condition)
+  }
+
+  claim every time: Int {
+    if @might_hold(placeholder, key, time) {
+      any possibility in result { (possibility.value else -1) == time }
+    }
+  }
+
+  sure = @sure_time(placeholder, key)
+  later = @writes.index.newest_after(key, sure)
+  contenders = later.map(write => @placeholders.numbered(write.placeholder))
+  var times: List<Int?> = later.map(write => some(write.time))
+  times.push(if sure < 0 { none } else { sure })
+  found = answers.possibilities(key, contenders, times)
+  prove every i, possibility in found {
+    every p: Number {
+      not @is_after(p, key, possibility.value else -1)
+        or any miss in possibility.condition.misses() { miss.number == p }
+    }
+  } by {
+    if @is_after(p, key, possibility.value else -1) {
+      j = later.find_where(write => write.time == @writes.time_of(p)) else -1
+      prove 0 <= j < i
+      prove possibility.condition.misses()[j].number == p
+    }
+  }
+
+  found
+}
+
+// When a key was last certainly written to, if a placeholder is that key, or -1 if it never was.
+fn Reader.sure_time(self, placeholder: Number, key: K) -> Int {
+  max(@writes.time_of(placeholder), @writes.certain.time(key))
+}
+
+// The value of the key's pending write that was made at this time, or else its certain value.
+fn Reader.value_written_at<K: Key + Copy + Owned, V: Owned + Copy>(self, key: K, time: Int) -> V? {
+  number = @writes.index.at(key, time) else return @writes.certain.values.get(key)
+  some(@writes.pending.entries[number].value)
+}
+
+// The claims above are written in these terms.
+
+// Whether these are the pending writes that reach a key, newest first, and then its certain value.
+internal spec fn Reader.is_answer(self, key: K, answer: [Possibility<K, V>]) -> Bool {
+  last = answer.last() else return false
+  contenders = last.condition.misses()
+  answer.size == contenders.size + 1
+    and identical(last.value, @writes.certain.values.get(key))
+    and (every i, possibility in answer {
+      possibility.condition.hit() == contenders.get(i)
+        and possibility.condition.misses() == contenders[..i]
+    })
+    and (every i, p in contenders {
+      @writes.write_at(p.number, key) is some(write)
+        and identical(answer[i].value, some(write.value))
+    })
+    and (every i, p in contenders {
+      every j in 0..i {
+        @writes.time_of(contenders[j].number) > @writes.time_of(p.number)
+      }
+    })
+    and every p: Number {
+      @writes.write_at(p, key) is none or any contender in contenders { contender.number == p }
+    }
+}
+
+// Whether a key might hold the write that was made at this time, if a placeholder is that key.
+internal spec fn Reader.might_hold(self, placeholder: Number, key: K, time: Int) -> Bool {
+  sure = @sure_time(placeholder, key)
+  time == sure or (time > sure and @writes.index.at(key, time) is not none)
+}
+
+// Whether a condition belongs to the key, and says that the write hit it, unless that's sure, and
+// that the later ones missed it.
+internal spec fn Reader.is_condition(
+  self,
+  placeholder: Number,
+  key: K,
+  time: Int,
+  condition: Condition<K>,
+) -> Bool {
+  opaque
+  sure = @sure_time(placeholder, key)
+  condition.key() == key
+    and (if condition.hit() is some(hit) {
+      time > sure and @writes.index.at(key, time) == hit.number and @placeholders.has(hit)
+    } else {
+      time == sure
+    })
+    and (every miss in condition.misses() {
+      @is_after(miss.number, key, time) and @placeholders.has(miss)
+    })
+    and every p: Number {
+      not @is_after(p, key, time) or any miss in condition.misses() { miss.number == p }
+    }
+}
+
+spec fn Reader.is_after(self, placeholder: Number, key: K, time: Int) -> Bool {
+  @writes.write_at(placeholder, key) is some(write) and write.time > time
+}
+
+spec fn condition_under<K: Key + Copy + Owned>(
+  by_time: Map<Int, Map<K, Condition<K>>>,
+  time: Int,
+  key: K,
+) -> Condition<K>? {
+  conditions = by_time.get(time) else return none
+  conditions.get(key)
+}
+
+// Whether a key is listed under each write that it might hold, or else under none.
+spec fn Reader.lists_key(
+  self,
+  placeholder: Number,
+  key: K,
+  is_listed: Bool,
+  by_time: Map<Int, Map<K, Condition<K>>>,
+) -> Bool {
+  every time: Int {
+    if condition_under(by_time, time, key) is some(condition) {
+      is_listed and @is_condition(placeholder, key, time, condition)
+    } else {
+      not (is_listed and @might_hold(placeholder, key, time))
+    }
+  }
+}
+
+// Whether an outcome has its write's value, and just the keys that might hold that write.
+internal spec fn Reader.is_outcome(self, placeholder: Placeholder, outcome: Outcome<K, V>) -> Bool {
+  keys = @placeholders.candidates.get(placeholder.number) else return false
+  outcome.through == placeholder
+    and not outcome.conditions.is_empty()
+    and identical(outcome.value, @held_at(outcome.conditions.key_at(0), outcome.time))
+    and every key: K {
+      if outcome.condition(key) is some(condition) {
+        keys.has(key) and @is_condition(placeholder.number, key, outcome.time, condition)
+      } else {
+        not (keys.has(key) and @might_hold(placeholder.number, key, outcome.time))
+      }
+    }
+}
+
+internal spec fn Reader.held_at(self, key: K, time: Int) -> V? {
+  number = @writes.index.at(key, time) else return @writes.certain.values.get(key)
+  @writes.write_at(number, key)?.value
+}
+
+// Whether there's one outcome for each write that one of the keys might hold, newest first.
+internal spec fn Reader.is_answer_through(
+  self,
+  placeholder: Placeholder,
+  answer: [Outcome<K, V>],
+) -> Bool {
+  keys = @placeholders.candidates.get(placeholder.number) else return false
+  (every outcome in answer { @is_outcome(placeholder, outcome) })
+    and (every i, outcome in answer {
+      every j in 0..i { answer[j].time > outcome.time }
+    })
+    and every key in keys {
+      every time: Int {
+        if @might_hold(placeholder.number, key, time) {
+          any outcome in answer { outcome.time == time }
+        }
+      }
+    }
+}
