@@ -22,7 +22,23 @@ internal type Number = Size
 pub data Possibility<K: Key + Copy + Owned, V: Owned> { value: V?, condition: Condition<K> }
 
 // A key that was read, and all the placeholders whose writes it might hold, newest first.
-type Contest<K: Key + Copy + Owned> { key: K, contenders: List<Placeholder> }
+internal type Contest<K: Key + Copy + Owned> {
+  internal readonly key: K,
+  internal readonly contenders: List<Placeholder>,
+}
+  claim has_no_repeats(@contenders)
+
+internal spec fn has_no_repeats(placeholders: [Placeholder]) -> Bool {
+  every i, p in placeholders {
+    every j in 0..i { placeholders[j].number != p.number }
+  }
+}
+
+internal fn Contest.new(key: K, take contenders: List<Placeholder>) -> Contest<K> {
+  proved require has_no_repeats(contenders)
+
+  Contest { key, contenders }
+}
 
 // Says which placeholders have to be the key that was read, and which have to be some other key.
 //
@@ -30,12 +46,12 @@ type Contest<K: Key + Copy + Owned> { key: K, contenders: List<Placeholder> }
 // conditions share the contest, since a copy for each would take quadratic space.
 pub type Condition<K: Key + Copy + Owned> { contest: Frozen<Contest<K>>, position: Size }
   where position <= contest.contenders.size
-  claim has_no_repeats(@contest.contenders)
 
-internal spec fn has_no_repeats(placeholders: [Placeholder]) -> Bool {
-  every i, p in placeholders {
-    every j in 0..i { placeholders[j].number != p.number }
-  }
+// There's a position for each contender, and then one more for when they all miss.
+internal fn Condition.new(contest: Frozen<Contest<K>>, position: Size) -> Condition<K> {
+  require position <= contest.contenders.size
+
+  Condition { contest, position }
 }
 
 // The key that was read, or that an outcome was asked about. `assume` takes no other.
@@ -72,32 +88,4 @@ Condition<K: Key + Copy + Owned> is Shown {
 
     if parts.is_empty() { "always" } else { "if {parts.join(" and ")}" }
   }
-}
-
-// Pairs each value with its condition. There's a value for each contender, and then one more for
-// when they all miss.
-internal fn possibilities<K: Key + Copy + Owned, V: Owned>(
-  key: K,
-  take contenders: List<Placeholder>,
-  take values: List<V?>,
-) -> List<Possibility<K, V>> {
-  require values.size == contenders.size + 1
-  proved require has_no_repeats(contenders)
-
-  claim result.size == old values.size
-  claim every i, possibility in result {
-    identical(possibility.value, (old values)[i])
-      and possibility.condition.key() == key
-      and possibility.condition.hit() == (old contenders).get(i)
-      and possibility.condition.misses() == (old contenders)[..i]
-  }
-
-  contest = Frozen.of(Contest { key, contenders })
-  var found = List<Possibility<K, V>>()
-  for position, value in take values {
-    condition = Condition { contest, position }
-    found.push(Possibility { value, condition })
-  }
-
-  found
 }

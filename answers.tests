@@ -1,7 +1,15 @@
+// Pairs each value with its condition. There's one for each contender, and then one more.
+fn possibilities(contenders: List<Placeholder>, values: [Int?]) -> List<Possibility<Text, Int>> {
+  contest = Frozen.of(Contest<Text>.new("x", contenders))
+  List.filled_by(values.size, position => {
+    Possibility { value: values[position], condition: Condition.new(contest, position) }
+  })
+}
+
 // Three uncertain writes, of which #2's is the newest, to a key that held nothing.
 fn three_contenders() -> List<Possibility<Text, Int>> {
   contenders: List<Placeholder> = [2, 0, 1].map(number => Placeholder { number, label: 0 })
-  possibilities("x", contenders, [30, 20, 10, none])
+  possibilities(contenders, [30, 20, 10, none])
 }
 
 test "a write wins if it hit the key and the newer ones missed" {
@@ -14,7 +22,7 @@ test "a write wins if it hit the key and the newer ones missed" {
 }
 
 test "with no contenders, the one value always holds" {
-  condition = possibilities<Text, Int>("x", [], [7])[0].condition
+  condition = possibilities([], [7])[0].condition
   expect condition.hit() is none and condition.misses().is_empty()
   expect condition.holds(_ => true) and "{condition}" == "always"
 }
@@ -39,7 +47,7 @@ test "testing all of a read's conditions asks about each placeholder at most twi
   is_key: List<Bool>,
 ) {
   contenders = List.filled_by(is_key.size, number => Placeholder { number, label: 0 })
-  answer = possibilities(0, contenders, List.filled_by(is_key.size + 1, position => some(position)))
+  answer = possibilities(contenders, List.filled_by(is_key.size + 1, position => some(position)))
   var times_asked = List.filled(is_key.size, 0)
   holding = answer.filter(it => it.condition.holds(p => {
     times_asked[p.number] += 1

@@ -60,35 +60,14 @@ internal fn Index.oldest_before(self, key: K, time: Int) -> Number? {
   if oldest.key < time { oldest.value } else { none }
 }
 
-internal fn Index.newest_first(self, key: K) -> List<Number> {
-  spec times = @times(key)
-
-  claim result.size == times.size
-  claim every i, placeholder in result { @at(key, times[i]) == placeholder }
-
-  timeline = @by_key.get(key) else return []
-  var placeholders = timeline.values()
-  placeholders.reverse()
-  placeholders
-}
-
 // The key's writes that were made after `time`, newest first. It doesn't visit the others.
 internal fn Index.newest_after(self, key: K, time: Int) -> List<IndexedWrite> {
-  claim every write in result {
-    write.time > time and @at(key, write.time) == write.placeholder
-  }
-
-  claim every i, write in result {
-    every j in 0..i { result[j].time > write.time }
-  }
-
-  claim every t: Int {
-    t <= time or @at(key, t) is none or any write in result { write.time == t }
-  }
+  claim @is_all_after(key, time, result)
 
   timeline = @by_key.get(key) else return []
   var found = List<IndexedWrite>()
   later = timeline.iter().greater_than(time)
+  found.reserve(later.count())
   spec entries = later.entries()
   prove every i, entry in entries {
     every j in 0..i { entries[j].key < entry.key }
@@ -135,4 +114,17 @@ internal spec fn Index.times(self, key: K) -> [Int] {
 
   timeline = @by_key.get(key) else return []
   timeline.entries().map(entry => entry.key).reversed()
+}
+
+// Whether these are just the key's writes that were made after `time`, newest first.
+internal spec fn Index.is_all_after(self, key: K, time: Int, found: [IndexedWrite]) -> Bool {
+  (every write in found {
+    write.time > time and @at(key, write.time) == write.placeholder
+  })
+    and (every i, write in found {
+      every j in 0..i { found[j].time > write.time }
+    })
+    and every t: Int {
+      t <= time or @at(key, t) is none or any write in found { write.time == t }
+    }
 }

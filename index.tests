@@ -4,18 +4,22 @@ fn with_three_writes() -> Index<Text> {
   index
 }
 
+fn placeholders_at(index: Index<Text>, key: Text) -> List<Number> {
+  index.newest_after(key, -1).map(it => it.placeholder)
+}
+
 test "a key's writes are ordered by time" {
   index = with_three_writes()
-  expect index.newest_first("x") == [90, 60, 40]
+  expect placeholders_at(index, "x") == [90, 60, 40]
   expect index.oldest_before("x", 5) == 40
   expect index.oldest_before("x", 4) is none
-  expect index.newest_first("y").is_empty() and index.oldest_before("y", 5) is none
+  expect placeholders_at(index, "y").is_empty() and index.oldest_before("y", 5) is none
 }
 
 test "a key is forgotten along with its last write" {
   var index = with_three_writes()
   index.remove("x", 6)
-  expect index.newest_first("x") == [90, 40]
+  expect placeholders_at(index, "x") == [90, 40]
   index.remove("x", 4)
   index.remove("x", 9)
   expect index.by_key.entries.is_empty()

@@ -1,6 +1,7 @@
 // Builds the answers to both kinds of read, from the writes that a map keeps.
 
-import ./answers { Condition, Number, Placeholder, Possibility }
+import ./answers { Condition, Contest, Number, Placeholder, Possibility }
+import ./index { IndexedWrite }
 import ./outcomes { Outcome }
 import ./placeholders { Placeholders }
 import ./writes { Writes }
@@ -18,6 +19,22 @@ internal fn Reader.new(writes: Writes<K, V>, placeholders: Placeholders<K>) -> R
   Reader { writes, placeholders }
 }
 
+// What the conditions of a read share, given the pending writes that contend for its key.
+fn Reader.contest(self, key: K, later: [IndexedWrite]) -> Frozen<Contest<K>> {
+  proved require every write in later { @writes.index.at(key, write.time) == write.placeholder }
+  proved require every i, write in later {
+    every j in 0..i { later[j].time > write.time }
+  }
+
+  claim result.key == key and result.contenders.size == later.size
+  claim every i, contender in result.contenders {
+    contender.number == later[i].placeholder and @placeholders.has(contender)
+  }
+
+  contenders = later.map(write => @placeholders.numbered(write.placeholder))
+  Frozen.of(Contest.new(key, contenders))
+}
+
 internal fn Reader.read<K: Key + Copy + Owned, V: Owned + Copy>(
   self,
   key: K,
@@ -28,15 +45,16 @@ internal fn Reader.read<K: Key + Copy + Owned, V: Owned + Copy>(
     if possibility.condition.hit() is some(hit) { @placeholders.has(hit) }
   }
 
-  numbers = @writes.index.newest_first(key)
-  var values: List<V?> = numbers.map(number => some(@writes.pending.entries[number].value))
-  values.push(@writes.certain.values.get(key))
-  contenders = numbers.map(number => @placeholders.numbered(number))
+  contest = @contest(key, @writes.index.newest_after(key, -1))
+  List.filled_by(contest.contenders.size + 1, position => {
+    condition = Condition.new(contest, position)
+    value = match condition.hit() {
+      some(hit) => some(@writes.pending.entries[hit.number].value)
+      none => @writes.certain.values.get(key)
+    }
 
-  // A placeholder has one pending write, and the index lists each time once.
-  prove every i, number in numbers { @writes.time_of(number) == @writes.index.times(key)[i] }
-  prove answers.has_no_repeats(contenders)
-  answers.possibilities(key, contenders, values)
+    Possibility { value, condition }
+  })
 }
 
 internal fn Reader.read_through<K: Key + Copy + Owned, V: Owned + Copy>(
@@ -97,67 +115,66 @@ fn Reader.conditions_by_time(self, placeholder: Number) -> Map<Int, Map<K, Condi
       @lists_key(placeholder, k, keys.has(k) and not _rest.has(k), by_time)
     }
 
-    possibilities = @read_times(placeholder, key)
-    spec before = by_time
-    for at, possibility in possibilities {
-      invariant every time, conditions in by_time { time >= -1 and not conditions.is_empty() }
-      invariant every k: K {
-        every t: Int {
-          k == key or identical(condition_under(by_time, t, k), condition_under(before, t, k))
-        }
-      }
-
-      invariant every t: Int {
-        if condition_under(by_time, t, key) is some(condition) {
-          @is_condition(placeholder, key, t, condition)
-        }
-      }
-
-      invariant every j in 0..at {
-        condition_under(by_time, possibilities[j].value else -1, key) is not none
-      }
-
-      by_time.get_or_insert(possibility.value else -1, Map())[key] = possibility.condition
-    }
+    @list_key(placeholder, key, edit by_time)
   }
 
   by_time
 }
 
-// Reads a key, supposing that a placeholder is that key. It gives each write's time in place of its
-// value, so that a value that's under many keys isn't copied for each.
-fn Reader.read_times(self, placeholder: Number, key: K) -> List<Possibility<K, Int>> {
-  claim every possibility in result {
-    (possibility.value else -1) >= -1
-      and @is_condition(placeholder, key, possibility.value else -1, possibility.condition)
-  }
+// Lists a key under each write that it might hold, supposing that a placeholder is that key.
+fn Reader.list_key(
+  self,
+  placeholder: Number,
+  key: K,
+  edit by_time: Map<Int, Map<K, Condition<K>>>,
+) {
+  proved require every time, conditions in by_time { time >= -1 and not conditions.is_empty() }
+  proved require @lists_key(placeholder, key, false, by_time)
 
-  claim every time: Int {
-    if @might_hold(placeholder, key, time) {
-      any possibility in result { (possibility.value else -1) == time }
+  claim every time, conditions in by_time { time >= -1 and not conditions.is_empty() }
+  claim @lists_key(placeholder, key, true, by_time)
+  claim every k: K {
+    every t: Int {
+      k == key or identical(condition_under(by_time, t, k), condition_under(old by_time, t, k))
     }
   }
 
   sure = @sure_time(placeholder, key)
   later = @writes.index.newest_after(key, sure)
-  contenders = later.map(write => @placeholders.numbered(write.placeholder))
-  var times: List<Int?> = later.map(write => some(write.time))
-  times.push(if sure < 0 { none } else { sure })
-  found = answers.possibilities(key, contenders, times)
-  prove every i, possibility in found {
-    every p: Number {
-      not @is_after(p, key, possibility.value else -1)
-        or any miss in possibility.condition.misses() { miss.number == p }
+  contest = @contest(key, later)
+  for position in 0..later.size + 1 {
+    invariant every time, conditions in by_time { time >= -1 and not conditions.is_empty() }
+    invariant every k: K {
+      every t: Int {
+        k == key or identical(condition_under(by_time, t, k), condition_under(old by_time, t, k))
+      }
     }
-  } by {
-    if @is_after(p, key, possibility.value else -1) {
-      j = later.find_where(write => write.time == @writes.time_of(p)) else -1
-      prove 0 <= j < i
-      prove possibility.condition.misses()[j].number == p
-    }
-  }
 
-  found
+    invariant every t: Int {
+      if condition_under(by_time, t, key) is some(condition) {
+        @is_condition(placeholder, key, t, condition)
+      }
+    }
+
+    invariant every j in 0..position {
+      condition_under(by_time, later.get(j)?.time else sure, key) is not none
+    }
+
+    time = later.get(position)?.time else sure
+    condition = Condition.new(contest, position)
+    prove every p: Number {
+      not @is_after(p, key, time) or any miss in condition.misses() { miss.number == p }
+    } by {
+      if @is_after(p, key, time) {
+        j = later.find_where(write => write.time == @writes.time_of(p)) else -1
+        prove 0 <= j < position
+        prove condition.misses()[j].number == p
+      }
+    }
+
+    prove @is_condition(placeholder, key, time, condition)
+    by_time.get_or_insert(time, Map())[key] = condition
+  }
 }
 
 // When a key was last certainly written to, if a placeholder is that key, or -1 if it never was.
