@@ -1,11 +1,13 @@
 // The latest value that was certainly written to each key, and when.
 
+import ./times { Time, no_write }
+
 internal type Certain<K: Key + Copy + Owned, V: Owned> {
   internal readonly values: Map<K, V>,
 
   // When each value was written, by its position in `values`, which never changes. The times are
   // kept apart so that `to_map` can copy `values` as it is, without hashing each key again.
-  times: List<Int>,
+  times: List<Time>,
 }
   claim @times.size == @values.size
 
@@ -15,13 +17,13 @@ internal fn Certain.new() -> Certain<K, V> {
   Certain { values: Map(), times: [] }
 }
 
-// When a key's value was written, or -1 if it has none.
-internal fn Certain.time(self, key: K) -> Int {
-  at = @values.position(key) else return -1
+// When a key's value was written, or no_write if it has none.
+internal fn Certain.time(self, key: K) -> Time {
+  at = @values.position(key) else return no_write
   @times[at]
 }
 
-internal fn Certain.put(edit self, key: K, time: Int, take value: V) {
+internal fn Certain.put(edit self, key: K, time: Time, take value: V) {
   claim @has_gained(old self, key, time, old value)
 
   if @values.position(key) is some(at) {
@@ -38,7 +40,7 @@ internal spec fn Certain.has_gained(
   self,
   before: Certain<K, V>,
   key: K,
-  time: Int,
+  time: Time,
   value: V,
 ) -> Bool {
   (every k: K {

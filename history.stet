@@ -5,6 +5,7 @@
 // by number.
 
 import ./answers { Number }
+import ./times { no_write }
 
 internal spec type Target<K: Key + Copy + Owned> = known(K) | through(Number)
 internal spec data Write<K: Key + Copy + Owned, V: Owned> { target: Target<K>, value: V }
@@ -26,21 +27,21 @@ internal spec fn ordinary_map<K: Key + Copy + Owned, V: Owned>(
   before.with_entry(key, last.value)
 }
 
-// The position of the last write that went to a key, or -1 if none did.
+// The time of the last write that went to a key, which is its position, or no_write if none did.
 internal spec fn last_write_to<K: Key + Copy + Owned, V: Owned>(
   key: K,
   history: [Write<K, V>],
   choice: [K],
 ) -> Int {
-  claim -1 <= result < history.size
-  claim result == -1 or history[result].target.key_in(choice) == key
+  claim no_write <= result < history.size
+  claim result == no_write or history[result].target.key_in(choice) == key
   claim every time in result + 1..history.size { history[time].target.key_in(choice) != key }
   claim identical(
     ordinary_map(history, choice).get(key),
-    if result == -1 { none } else { some(history[result].value) },
+    if result == no_write { none } else { some(history[result].value) },
   )
 
-  last = history.last() else return -1
+  last = history.last() else return no_write
   if last.target.key_in(choice) == key { return history.size - 1 }
   last_write_to(key, history[..history.size - 1], choice)
 }

@@ -5,24 +5,25 @@ import sorted { SortedMap }
 
 import ./answers { Number }
 import ./room { ShrinkingMap }
+import ./times { Time }
 
 // A key with no writes has no entry, so that it takes no memory.
-internal type Index<K: Key + Copy + Owned> { by_key: ShrinkingMap<K, SortedMap<Int, Number>> }
+internal type Index<K: Key + Copy + Owned> { by_key: ShrinkingMap<K, SortedMap<Time, Number>> }
   claim every _, timeline in @by_key.entries { timeline.is_valid() }
 
-internal data IndexedWrite { time: Int, placeholder: Number }
+internal data IndexedWrite { time: Time, placeholder: Number }
 
 internal fn Index.new() -> Index<K> {
   claim every key: K {
-    every time: Int { result.at(key, time) is none }
+    every time: Time { result.at(key, time) is none }
   }
 
   Index { by_key: ShrinkingMap.new() }
 }
 
-internal fn Index.add(edit self, key: K, time: Int, placeholder: Number) {
+internal fn Index.add(edit self, key: K, time: Time, placeholder: Number) {
   claim every k: K {
-    every t: Int {
+    every t: Time {
       @at(k, t) == if k == key and t == time { some(placeholder) } else { (old self).at(k, t) }
     }
   }
@@ -31,9 +32,9 @@ internal fn Index.add(edit self, key: K, time: Int, placeholder: Number) {
   _ = timeline.put(time, placeholder)
 }
 
-internal fn Index.remove(edit self, key: K, time: Int) {
+internal fn Index.remove(edit self, key: K, time: Time) {
   claim every k: K {
-    every t: Int {
+    every t: Time {
       @at(k, t) == if k == key and t == time { none } else { (old self).at(k, t) }
     }
   }
@@ -48,11 +49,11 @@ internal fn Index.remove(edit self, key: K, time: Int) {
 }
 
 // The placeholder of the key's oldest write, if that was made before `time`.
-internal fn Index.oldest_before(self, key: K, time: Int) -> Number? {
+internal fn Index.oldest_before(self, key: K, time: Time) -> Number? {
   claim if result is some(placeholder) {
     any t in @times(key) { t < time and @at(key, t) == placeholder }
   } else {
-    every t: Int { t >= time or @at(key, t) is none }
+    every t: Time { t >= time or @at(key, t) is none }
   }
 
   timeline = try @by_key.get(key)
@@ -61,7 +62,7 @@ internal fn Index.oldest_before(self, key: K, time: Int) -> Number? {
 }
 
 // The key's writes that were made after `time`, newest first. It doesn't visit the others.
-internal fn Index.newest_after(self, key: K, time: Int) -> List<IndexedWrite> {
+internal fn Index.newest_after(self, key: K, time: Time) -> List<IndexedWrite> {
   claim @is_all_after(key, time, result)
 
   timeline = @by_key.get(key) else return []
@@ -86,7 +87,7 @@ internal fn Index.newest_after(self, key: K, time: Int) -> List<IndexedWrite> {
   }
 
   // Without these, the prover needs a long search.
-  prove every t: Int {
+  prove every t: Time {
     t <= time or @at(key, t) is none or any write in found { write.time == t }
   }
 
@@ -99,32 +100,32 @@ internal fn Index.newest_after(self, key: K, time: Int) -> List<IndexedWrite> {
 }
 
 // The placeholder whose write to a key was made at this time.
-internal fn Index.at(self, key: K, time: Int) -> Number? {
+internal fn Index.at(self, key: K, time: Time) -> Number? {
   timeline = @by_key.get(key) else return none
   timeline.get(time)
 }
 
 // The times of a key's writes, newest first.
-internal spec fn Index.times(self, key: K) -> [Int] {
+internal spec fn Index.times(self, key: K) -> [Time] {
   claim every i in 0..result.size {
     every j in 0..i { result[j] > result[i] }
   }
 
-  claim every time: Int { @at(key, time) is none or result.has(time) }
+  claim every time: Time { @at(key, time) is none or result.has(time) }
 
   timeline = @by_key.get(key) else return []
   timeline.entries().map(entry => entry.key).reversed()
 }
 
 // Whether these are just the key's writes that were made after `time`, newest first.
-internal spec fn Index.is_all_after(self, key: K, time: Int, found: [IndexedWrite]) -> Bool {
+internal spec fn Index.is_all_after(self, key: K, time: Time, found: [IndexedWrite]) -> Bool {
   (every write in found {
     write.time > time and @at(key, write.time) == write.placeholder
   })
     and (every i, write in found {
       every j in 0..i { found[j].time > write.time }
     })
-    and every t: Int {
+    and every t: Time {
       t <= time or @at(key, t) is none or any write in found { write.time == t }
     }
 }

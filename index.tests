@@ -1,3 +1,5 @@
+import ./times { no_write }
+
 fn with_three_writes() -> Index<Text> {
   var index = Index<Text>.new()
   for time in [4, 9, 6] { index.add("x", time, time * 10) }
@@ -5,7 +7,7 @@ fn with_three_writes() -> Index<Text> {
 }
 
 fn placeholders_at(index: Index<Text>, key: Text) -> List<Number> {
-  index.newest_after(key, -1).map(it => it.placeholder)
+  index.newest_after(key, no_write).map(it => it.placeholder)
 }
 
 test "a key's writes are ordered by time" {
@@ -29,6 +31,6 @@ test "a key's later writes can be listed without the earlier ones" {
   index = with_three_writes()
   expect index.newest_after("x", 4)
     == [IndexedWrite { time: 9, placeholder: 90 }, IndexedWrite { time: 6, placeholder: 60 }]
-  expect index.newest_after("x", -1).map(it => it.time) == [9, 6, 4]
-  expect index.newest_after("x", 9).is_empty() and index.newest_after("y", -1).is_empty()
+  expect index.newest_after("x", no_write).map(it => it.time) == [9, 6, 4]
+  expect index.newest_after("x", 9).is_empty() and index.newest_after("y", no_write).is_empty()
 }

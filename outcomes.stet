@@ -2,14 +2,15 @@
 // is, and the keys and conditions for each.
 
 import ./answers { Condition, Placeholder }
+import ./times { Time }
 
 // One thing that a placeholder's key might hold.
 pub type Outcome<K: Key + Copy + Owned, V: Owned> {
   // It's none if nothing would have been written there.
   pub readonly value: V?,
 
-  // When the value was written, or -1 if there's none.
-  internal readonly time: Int,
+  // When the value was written, or no_write if there's none.
+  internal readonly time: Time,
 
   // The placeholder that was read through.
   internal readonly through: Placeholder,
@@ -18,7 +19,7 @@ pub type Outcome<K: Key + Copy + Owned, V: Owned> {
 
 internal fn Outcome.new(
   take value: V?,
-  time: Int,
+  time: Time,
   through: Placeholder,
   take conditions: Map<K, Condition<K>>,
 ) -> Outcome<K, V> {

@@ -4,6 +4,7 @@ import ./answers { Condition, Contest, Number, Placeholder, Possibility }
 import ./index { IndexedWrite }
 import ./outcomes { Outcome }
 import ./placeholders { Placeholders }
+import ./times { Time, no_write }
 import ./writes { Writes }
 
 // The parts of a map that a read looks at. The map's own label isn't one of them.
@@ -45,7 +46,7 @@ internal fn Reader.read<K: Key + Copy + Owned, V: Owned + Copy>(
     if possibility.condition.hit() is some(hit) { @placeholders.has(hit) }
   }
 
-  contest = @contest(key, @writes.index.newest_after(key, -1))
+  contest = @contest(key, @writes.index.newest_after(key, no_write))
   List.filled_by(contest.contenders.size + 1, position => {
     condition = Condition.new(contest, position)
     value = match condition.hit() {
@@ -71,7 +72,7 @@ internal fn Reader.read_through<K: Key + Copy + Owned, V: Owned + Copy>(
   for at, (time, conditions) in take by_time.into_list() {
     invariant found.size == at
     invariant every i, outcome in found {
-      outcome.time == all.key_at(i) and outcome.time >= -1 and @is_outcome(placeholder, outcome)
+      outcome.time == all.key_at(i) and @is_outcome(placeholder, outcome)
     }
 
     prove identical(all.get(time), some(conditions))
@@ -98,19 +99,21 @@ internal fn Reader.read_through<K: Key + Copy + Owned, V: Owned + Copy>(
 }
 
 // For each write that a placeholder's key might hold, the keys that it may be under and the
-// condition for each. A write is known by its time, and -1 stands for none.
-fn Reader.conditions_by_time(self, placeholder: Number) -> Map<Int, Map<K, Condition<K>>> {
+// condition for each. It has no values, so one that's under many keys isn't copied for each.
+type ConditionsByTime<K: Key + Copy + Owned> = Map<Time, Map<K, Condition<K>>>
+
+fn Reader.conditions_by_time(self, placeholder: Number) -> ConditionsByTime<K> {
   proved require placeholder < @placeholders.candidates.size
 
-  claim every time, conditions in result { time >= -1 and not conditions.is_empty() }
+  claim every _, conditions in result { not conditions.is_empty() }
   claim every key: K {
     @lists_key(placeholder, key, @placeholders.candidates[placeholder].has(key), result)
   }
 
   keys = @placeholders.candidates[placeholder]
-  var by_time = Map<Int, Map<K, Condition<K>>>()
+  var by_time = ConditionsByTime<K>()
   for key in keys {
-    invariant every time, conditions in by_time { time >= -1 and not conditions.is_empty() }
+    invariant every _, conditions in by_time { not conditions.is_empty() }
     invariant every k: K {
       @lists_key(placeholder, k, keys.has(k) and not _rest.has(k), by_time)
     }
@@ -122,19 +125,14 @@ fn Reader.conditions_by_time(self, placeholder: Number) -> Map<Int, Map<K, Condi
 }
 
 // Lists a key under each write that it might hold, supposing that a placeholder is that key.
-fn Reader.list_key(
-  self,
-  placeholder: Number,
-  key: K,
-  edit by_time: Map<Int, Map<K, Condition<K>>>,
-) {
-  proved require every time, conditions in by_time { time >= -1 and not conditions.is_empty() }
+fn Reader.list_key(self, placeholder: Number, key: K, edit by_time: ConditionsByTime<K>) {
+  proved require every _, conditions in by_time { not conditions.is_empty() }
   proved require @lists_key(placeholder, key, false, by_time)
 
-  claim every time, conditions in by_time { time >= -1 and not conditions.is_empty() }
+  claim every _, conditions in by_time { not conditions.is_empty() }
   claim @lists_key(placeholder, key, true, by_time)
   claim every k: K {
-    every t: Int {
+    every t: Time {
       k == key or identical(condition_under(by_time, t, k), condition_under(old by_time, t, k))
     }
   }
@@ -143,14 +141,14 @@ fn Reader.list_key(
   later = @writes.index.newest_after(key, sure)
   contest = @contest(key, later)
   for position in 0..later.size + 1 {
-    invariant every time, conditions in by_time { time >= -1 and not conditions.is_empty() }
+    invariant every _, conditions in by_time { not conditions.is_empty() }
     invariant every k: K {
-      every t: Int {
+      every t: Time {
         k == key or identical(condition_under(by_time, t, k), condition_under(old by_time, t, k))
       }
     }
 
-    invariant every t: Int {
+    invariant every t: Time {
       if condition_under(by_time, t, key) is some(condition) {
         @is_condition(placeholder, key, t, condition)
       }
@@ -177,13 +175,13 @@ fn Reader.list_key(
   }
 }
 
-// When a key was last certainly written to, if a placeholder is that key, or -1 if it never was.
-fn Reader.sure_time(self, placeholder: Number, key: K) -> Int {
+// When a key was last certainly written to, supposing that a placeholder is that key.
+fn Reader.sure_time(self, placeholder: Number, key: K) -> Time {
   max(@writes.time_of(placeholder), @writes.certain.time(key))
 }
 
 // The value of the key's pending write that was made at this time, or else its certain value.
-fn Reader.value_written_at<K: Key + Copy + Owned, V: Owned + Copy>(self, key: K, time: Int) -> V? {
+fn Reader.value_written_at<K: Key + Copy + Owned, V: Owned + Copy>(self, key: K, time: Time) -> V? {
   number = @writes.index.at(key, time) else return @writes.certain.values.get(key)
   some(@writes.pending.entries[number].value)
 }
@@ -215,7 +213,7 @@ internal spec fn Reader.is_answer(self, key: K, answer: [Possibility<K, V>]) -> 
 }
 
 // Whether a key might hold the write that was made at this time, if a placeholder is that key.
-internal spec fn Reader.might_hold(self, placeholder: Number, key: K, time: Int) -> Bool {
+internal spec fn Reader.might_hold(self, placeholder: Number, key: K, time: Time) -> Bool {
   sure = @sure_time(placeholder, key)
   time == sure or (time > sure and @writes.index.at(key, time) is not none)
 }
@@ -226,7 +224,7 @@ internal spec fn Reader.is_condition(
   self,
   placeholder: Number,
   key: K,
-  time: Int,
+  time: Time,
   condition: Condition<K>,
 ) -> Bool {
   opaque
@@ -245,13 +243,13 @@ internal spec fn Reader.is_condition(
     }
 }
 
-spec fn Reader.is_after(self, placeholder: Number, key: K, time: Int) -> Bool {
+spec fn Reader.is_after(self, placeholder: Number, key: K, time: Time) -> Bool {
   @writes.write_at(placeholder, key) is some(write) and write.time > time
 }
 
 spec fn condition_under<K: Key + Copy + Owned>(
-  by_time: Map<Int, Map<K, Condition<K>>>,
-  time: Int,
+  by_time: ConditionsByTime<K>,
+  time: Time,
   key: K,
 ) -> Condition<K>? {
   conditions = by_time.get(time) else return none
@@ -264,9 +262,9 @@ spec fn Reader.lists_key(
   placeholder: Number,
   key: K,
   is_listed: Bool,
-  by_time: Map<Int, Map<K, Condition<K>>>,
+  by_time: ConditionsByTime<K>,
 ) -> Bool {
-  every time: Int {
+  every time: Time {
     if condition_under(by_time, time, key) is some(condition) {
       is_listed and @is_condition(placeholder, key, time, condition)
     } else {
@@ -290,7 +288,7 @@ internal spec fn Reader.is_outcome(self, placeholder: Placeholder, outcome: Outc
     }
 }
 
-internal spec fn Reader.held_at(self, key: K, time: Int) -> V? {
+internal spec fn Reader.held_at(self, key: K, time: Time) -> V? {
   number = @writes.index.at(key, time) else return @writes.certain.values.get(key)
   @writes.write_at(number, key)?.value
 }
@@ -307,7 +305,7 @@ internal spec fn Reader.is_answer_through(
       every j in 0..i { answer[j].time > outcome.time }
     })
     and every key in keys {
-      every time: Int {
+      every time: Time {
         if @might_hold(placeholder.number, key, time) {
           any outcome in answer { outcome.time == time }
         }

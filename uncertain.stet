@@ -12,6 +12,7 @@ import ./history { Target, Write, last_write_to, ordinary_map }
 import ./outcomes
 import ./placeholders { Placeholders }
 import ./reads { Reader }
+import ./times { Time }
 import ./writes { Writes }
 
 pub type Placeholder = answers.Placeholder

@@ -5,10 +5,11 @@ import ./answers { Number }
 import ./certain { Certain }
 import ./index { Index }
 import ./room { ShrinkingMap }
+import ./times { Time, no_write }
 
 // A write whose key isn't known yet. Its reach is the keys that might hold its value: those that
 // its placeholder may be, less those that have certainly been overwritten since.
-internal data Pending<K: Key + Copy + Owned, V: Owned> { time: Int, value: V, reach: Set<K> }
+internal data Pending<K: Key + Copy + Owned, V: Owned> { time: Time, value: V, reach: Set<K> }
 
 internal type Writes<K: Key + Copy + Owned, V: Owned> {
   // A key's certain value is older than every pending write that reaches the key.
@@ -19,11 +20,11 @@ internal type Writes<K: Key + Copy + Owned, V: Owned> {
   internal readonly index: Index<K>,
 
   // The time of the next write.
-  internal readonly clock: Int,
+  internal readonly clock: Time,
 }
-  claim @clock >= 0
+  claim @clock > no_write
   claim every key: K {
-    @certain.values.has(key) == (@certain.time(key) >= 0) and -1 <= @certain.time(key) < @clock
+    @certain.values.has(key) == (@certain.time(key) != no_write) and @certain.time(key) < @clock
   }
 
   // A write is kept only while it reaches some key.
@@ -36,7 +37,7 @@ internal type Writes<K: Key + Copy + Owned, V: Owned> {
     }
   }
   claim every key: K {
-    every time: Int {
+    every time: Time {
       if @index.at(key, time) is some(placeholder) {
         @pending.get(placeholder) is some(write) and write.time == time and write.reach.has(key)
       }
@@ -90,7 +91,7 @@ internal fn Writes.add_pending(edit self, placeholder: Number, keys: Set<K>, tak
   for key in keys {
     invariant every k: K { reach.has(k) == (keys.has(k) and not _rest.has(k)) }
     invariant every k: K {
-      every t: Int {
+      every t: Time {
         @index.at(k, t)
           == if reach.has(k) and t == @clock { some(placeholder) } else { before.at(k, t) }
       }
@@ -166,7 +167,7 @@ internal fn Writes.confirm(edit self, placeholder: Number, key: K) {
 }
 
 // Withdraws from a key all the pending writes that were made before `time`.
-fn Writes.hide_before(edit self, key: K, time: Int) {
+fn Writes.hide_before(edit self, key: K, time: Time) {
   claim @clock == old @clock and identical(@certain, old @certain)
   claim @hid_before(old self, key, time)
   claim terminates
@@ -194,7 +195,7 @@ fn Writes.remove_pending(edit self, placeholder: Number) -> Pending<K, V>? {
   write = try @pending.remove(placeholder)
   for key in write.reach {
     invariant every k: K {
-      every t: Int {
+      every t: Time {
         @index.at(k, t)
           == if t == write.time and write.reach.has(k) and not _rest.has(k) {
             none
@@ -210,9 +211,9 @@ fn Writes.remove_pending(edit self, placeholder: Number) -> Pending<K, V>? {
   write
 }
 
-// When a placeholder's pending write was made, or -1 if it has none.
-internal fn Writes.time_of(self, placeholder: Number) -> Int {
-  @pending.get(placeholder)?.time else -1
+// When a placeholder's pending write was made, or no_write if it has none.
+internal fn Writes.time_of(self, placeholder: Number) -> Time {
+  @pending.get(placeholder)?.time else no_write
 }
 
 internal fn Writes.keys(self) -> Set<K> {
@@ -237,7 +238,7 @@ internal fn Writes.keys(self) -> Set<K> {
 
 // The claims above are written in these terms.
 
-internal data Stamped<V: Owned> { time: Int, value: V }
+internal data Stamped<V: Owned> { time: Time, value: V }
 
 // A placeholder's pending write, if the key might hold it.
 internal spec fn Writes.write_at(self, placeholder: Number, key: K) -> Stamped<V>? {
@@ -245,12 +246,12 @@ internal spec fn Writes.write_at(self, placeholder: Number, key: K) -> Stamped<V
   if write.reach.has(key) { Stamped { time: write.time, value: write.value } } else { none }
 }
 
-internal spec fn Writes.is_before(self, placeholder: Number, key: K, time: Int) -> Bool {
+internal spec fn Writes.is_before(self, placeholder: Number, key: K, time: Time) -> Bool {
   @write_at(placeholder, key) is some(write) and write.time < time
 }
 
 // Whether `key` lost the pending writes from before `time`, and nothing else changed among them.
-internal spec fn Writes.hid_before(self, before: Writes<K, V>, key: K, time: Int) -> Bool {
+internal spec fn Writes.hid_before(self, before: Writes<K, V>, key: K, time: Time) -> Bool {
   every p: Number {
     every k: K {
       if k == key and before.is_before(p, k, time) {

@@ -6,5 +6,5 @@ test "a certain value keeps the time that it was written at, however late it's c
   writes.add_certain("x", 13)
   writes.withdraw(0, "z")
   writes.confirm(0, "y")
-  expect ["w", "x", "y", "z"].map(key => writes.certain.time(key)) == [2, 3, 1, -1]
+  expect ["w", "x", "y", "z"].map(key => writes.certain.time(key)) == [2, 3, 1, no_write]
 }

@@ -25,7 +25,7 @@ proof fn condition_means_last_write<K: Key + Copy + Owned, V: Owned>(
   map: UncertainMap<K, V>,
   p: Number,
   key: K,
-  time: Int,
+  time: Time,
   condition: Condition<K>,
   choice: [K],
 ) {
@@ -63,7 +63,7 @@ proof fn held_value_was_written<K: Key + Copy + Owned, V: Owned>(
   map: UncertainMap<K, V>,
   p: Number,
   key: K,
-  time: Int,
+  time: Time,
 ) {
   require map.may_be(:through(p), key), map.reader().might_hold(p, key, time)
 
