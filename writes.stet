@@ -19,10 +19,10 @@ internal type Writes<K: Key + Copy + Owned, V: Owned> {
   internal readonly pending: ShrinkingMap<Number, Pending<K, V>>,
   internal readonly index: Index<K>,
 
-  // The time of the next write.
-  internal readonly clock: Time,
+  // The number of writes so far, which is the time of the next.
+  internal readonly clock: Int,
 }
-  claim @clock > no_write
+  claim @clock >= 0
   claim every key: K {
     @certain.values.has(key) == (@certain.time(key) != no_write) and @certain.time(key) < @clock
   }
