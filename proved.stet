@@ -147,9 +147,6 @@ fn make_every_call<K: Key + Copy + Owned, V: Equal + Copy + Owned>(keys: [K], ke
   _ = map.write_count()
   var other = copy map
   _ = labels_tell_placeholders_apart(edit map, edit other, keys, keys)
-
-  // Nothing here needs this lemma, but naming it has it proved for these types too.
-  proof uncertain.kept_writes_matter(map)
 }
 
 pub fn with_numbers(keys: [Int], key: Int, value: Int) { make_every_call(keys, key, value) }

@@ -5,7 +5,7 @@ pub module
 
 must only panic explicitly
 
-part proofs/lemmas, proofs/outcome_lemmas
+part proofs/kept_writes, proofs/lemmas, proofs/outcome_lemmas
 
 import ./answers { Number }
 import ./history { Target, Write, last_write_to, ordinary_map }
@@ -408,10 +408,8 @@ pub fn UncertainMap.read_through<K: Key + Copy + Owned, V: Owned + Copy>(
 }
 
 fn UncertainMap.reader(self) -> Reader<K, V> {
-  prove every p, write in @writes.pending.entries {
-    @writes.write_at(p, write.reach.key_at(0)) is not none
-  }
-
+  // A read looks up each pending write's placeholder, so those have to exist.
+  proof pending_placeholders_are_unsettled(self)
   Reader.new(@writes, @placeholders)
 }
 
@@ -443,35 +441,19 @@ pub fn UncertainMap.to_map<K: Key + Copy + Owned, V: Owned + Copy>(self) -> Map<
     if @allows(choice) { last_write_is_kept(self, key, choice) }
   }
 
-  prove every p, write in @writes.pending.entries {
-    @writes.write_at(p, write.reach.key_at(0)) is not none
-  }
-
+  // So nothing is pending once every placeholder is settled.
+  proof pending_placeholders_are_unsettled(self)
   if @writes.pending.entries.is_empty() { @writes.certain.values } else { none }
 }
 
-// The number of writes that are being kept, each of which some key might hold.
+// The number of writes that are being kept. Some key might hold each of them, which is the rule
+// that `kept_writes_matter` states in proofs/kept_writes.stet.
 pub fn UncertainMap.write_count(self) -> Int {
   claim result == range_list(0, @history.size).count(time => @matters(time)) by {
     kept_writes_are_counted_once(self)
   }
 
   @writes.certain.values.size + @writes.pending.entries.size
-}
-
-// A write is kept only while some key could still hold it.
-pub proof fn kept_writes_matter<K: Key + Copy + Owned, V: Owned>(map: UncertainMap<K, V>) {
-  claim every key, _ in map.writes.certain.values {
-    map.can_be_seen(key, map.writes.certain.time(key))
-  } by {
-    certain_can_be_seen(map, key)
-  }
-
-  claim every p, write in map.writes.pending.entries {
-    any key in write.reach { map.can_be_seen(key, write.time) }
-  } by {
-    pending_can_be_seen(map, write.reach.key_at(0), p)
-  }
 }
 
 // The claims above are written in these terms.
