@@ -250,8 +250,16 @@ internal proof fn assumed_write_is_certain<K: Key + Copy + Owned, V: Owned>(
     one_hits = choice_where(map, key, hit.number)
     condition_picks_its_write(wider, key, before, at, one_hits)
     last_write_is_kept(map, key, one_hits)
+
+    // The key's last write would be the same under both choices, though only one has the hit.
+    prove last_write_to(key, map.history, one_hits) == last_write_to(key, map.history, all_miss)
+    prove last_write_to(key, map.history, all_miss) == map.writes.certain.time(key)
+    prove map.writes.write_at(hit.number, key) is not none and one_hits[hit.number] == key
+    prove map.writes.time_of(hit.number) > map.writes.certain.time(key)
+    prove last_write_to(key, map.history, one_hits) >= map.writes.time_of(hit.number)
   }
 
+  prove after[0].condition.hit() is none
   one_condition_is_true(wider, key, before, all_miss)
   one_condition_is_true(map, key, after, all_miss)
 }
