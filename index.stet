@@ -41,7 +41,7 @@ internal fn Index.remove(edit self, key: K, time: Time) {
 
   claim (old self).at(key, time) is none or @times(key).size < (old self).times(key).size
 
-  edit timeline = @by_key.get(key) else return
+  edit timeline = @by_key.get_to_edit(key) else return
   _ = timeline.remove(time)
 
   // These entries hold no values, so their room can wait longer.
@@ -56,7 +56,7 @@ internal fn Index.oldest_before(self, key: K, time: Time) -> Number? {
     every t: Time { t >= time or @at(key, t) is none }
   }
 
-  timeline = try @by_key.get(key)
+  timeline = try @by_key.entries.get(key)
   oldest = try timeline.first()
   if oldest.key < time { oldest.value } else { none }
 }
@@ -65,7 +65,7 @@ internal fn Index.oldest_before(self, key: K, time: Time) -> Number? {
 internal fn Index.newest_after(self, key: K, time: Time) -> List<IndexedWrite> {
   claim @is_all_after(key, time, result)
 
-  timeline = @by_key.get(key) else return []
+  timeline = @by_key.entries.get(key) else return []
   var found = List<IndexedWrite>()
   later = timeline.iter().greater_than(time)
   found.reserve(later.count())
@@ -101,7 +101,7 @@ internal fn Index.newest_after(self, key: K, time: Time) -> List<IndexedWrite> {
 
 // The placeholder whose write to a key was made at this time.
 internal fn Index.at(self, key: K, time: Time) -> Number? {
-  timeline = @by_key.get(key) else return none
+  timeline = @by_key.entries.get(key) else return none
   timeline.get(time)
 }
 
@@ -113,7 +113,7 @@ internal spec fn Index.times(self, key: K) -> [Time] {
 
   claim every time: Time { @at(key, time) is none or result.has(time) }
 
-  timeline = @by_key.get(key) else return []
+  timeline = @by_key.entries.get(key) else return []
   timeline.entries().map(entry => entry.key).reversed()
 }
 

@@ -36,7 +36,7 @@ internal fn Placeholders.numbered(self, number: Number) -> Placeholder {
 }
 
 internal fn Placeholders.remove_key(edit self, number: Number, key: K) {
-  proved require number < @candidates.size and @candidates[number].size > 1
+  require number < @candidates.size and @candidates[number].size > 1
 
   edit keys = @candidates[number]
   keys.swap_remove(key)

@@ -7,7 +7,8 @@ import ./placeholders { Placeholders }
 import ./times { Time, no_write }
 import ./writes { Writes }
 
-// The parts of a map that a read looks at. The map's own label isn't one of them.
+// The parts of a map that a read looks at. It leaves out the map's own label, which is how proofs
+// know that setting one changes no answer.
 internal type Reader<K: Key + Copy + Owned, V: Owned> {
   writes: read Writes<K, V>,
   placeholders: read Placeholders<K>,
@@ -22,9 +23,9 @@ internal fn Reader.new(writes: Writes<K, V>, placeholders: Placeholders<K>) -> R
 
 // What the conditions of a read share, given the pending writes that contend for its key.
 fn Reader.contest(self, key: K, later: [IndexedWrite]) -> Frozen<Contest<K>> {
-  proved require every write in later { @writes.index.at(key, write.time) == write.placeholder }
+  proved require every write in later { write.placeholder < @placeholders.candidates.size }
   proved require every i, write in later {
-    every j in 0..i { later[j].time > write.time }
+    every j in 0..i { later[j].placeholder != write.placeholder }
   }
 
   claim result.key == key and result.contenders.size == later.size
@@ -36,6 +37,7 @@ fn Reader.contest(self, key: K, later: [IndexedWrite]) -> Frozen<Contest<K>> {
   Frozen.of(Contest.new(key, contenders))
 }
 
+// The key's pending writes, newest first, and then its certain value or none.
 internal fn Reader.read<K: Key + Copy + Owned, V: Owned + Copy>(
   self,
   key: K,
@@ -58,11 +60,12 @@ internal fn Reader.read<K: Key + Copy + Owned, V: Owned + Copy>(
   })
 }
 
+// Reads each of the placeholder's keys, and makes one outcome of all that stand for the same write.
 internal fn Reader.read_through<K: Key + Copy + Owned, V: Owned + Copy>(
   self,
   placeholder: Placeholder,
 ) -> List<Outcome<K, V>> {
-  proved require @placeholders.has(placeholder)
+  proved require placeholder.number < @placeholders.candidates.size
 
   claim @is_answer_through(placeholder, result)
 
@@ -127,7 +130,7 @@ fn Reader.conditions_by_time(self, placeholder: Number) -> ConditionsByTime<K> {
 // Lists a key under each write that it might hold, supposing that a placeholder is that key.
 fn Reader.list_key(self, placeholder: Number, key: K, edit by_time: ConditionsByTime<K>) {
   proved require every _, conditions in by_time { not conditions.is_empty() }
-  proved require @lists_key(placeholder, key, false, by_time)
+  proved require every time: Time { condition_under(by_time, time, key) is none }
 
   claim every _, conditions in by_time { not conditions.is_empty() }
   claim @lists_key(placeholder, key, true, by_time)

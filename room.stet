@@ -28,7 +28,7 @@ internal fn ShrinkingMap.new() -> ShrinkingMap<K, V> {
   ShrinkingMap { entries: Map(), peak_size: 0 }
 }
 
-internal fn ShrinkingMap.get(self, key: K) -> edit V? { @entries.get(key) }
+internal fn ShrinkingMap.get_to_edit(self, key: K) -> edit V? { @entries.get(key) }
 
 internal fn ShrinkingMap.get_or_insert(edit self, key: K, take value: V) -> edit V {
   @entries.get_or_insert(key, value)

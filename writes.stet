@@ -39,7 +39,9 @@ internal type Writes<K: Key + Copy + Owned, V: Owned> {
   claim every key: K {
     every time: Time {
       if @index.at(key, time) is some(placeholder) {
-        @pending.get(placeholder) is some(write) and write.time == time and write.reach.has(key)
+        @pending.entries.get(placeholder) is some(write)
+          and write.time == time
+          and write.reach.has(key)
       }
     }
   }
@@ -122,7 +124,7 @@ internal fn Writes.withdraw(edit self, placeholder: Number, key: K) {
   claim (old self).write_at(placeholder, key) is none
     or @index.times(key).size < (old @index).times(key).size
 
-  edit write = @pending.get(placeholder) else return
+  edit write = @pending.get_to_edit(placeholder) else return
   if not write.reach.swap_remove(key) { return }
   room.trim(edit write.reach)
   @index.remove(key, write.time)
@@ -187,9 +189,12 @@ fn Writes.hide_before(edit self, key: K, time: Time) {
 
 fn Writes.remove_pending(edit self, placeholder: Number) -> Pending<K, V>? {
   claim @clock == old @clock and identical(@certain, old @certain)
-  claim identical(result, (old @pending).get(placeholder))
+  claim identical(result, (old @pending).entries.get(placeholder))
   claim every p: Number {
-    identical(@pending.get(p), if p == placeholder { none } else { (old @pending).get(p) })
+    identical(
+      @pending.entries.get(p),
+      if p == placeholder { none } else { (old @pending).entries.get(p) },
+    )
   }
 
   write = try @pending.remove(placeholder)
@@ -213,7 +218,7 @@ fn Writes.remove_pending(edit self, placeholder: Number) -> Pending<K, V>? {
 
 // When a placeholder's pending write was made, or no_write if it has none.
 internal fn Writes.time_of(self, placeholder: Number) -> Time {
-  @pending.get(placeholder)?.time else no_write
+  @pending.entries.get(placeholder)?.time else no_write
 }
 
 internal fn Writes.keys(self) -> Set<K> {
@@ -242,7 +247,7 @@ internal data Stamped<V: Owned> { time: Time, value: V }
 
 // A placeholder's pending write, if the key might hold it.
 internal spec fn Writes.write_at(self, placeholder: Number, key: K) -> Stamped<V>? {
-  write = @pending.get(placeholder) else return none
+  write = @pending.entries.get(placeholder) else return none
   if write.reach.has(key) { Stamped { time: write.time, value: write.value } } else { none }
 }
 

@@ -14,7 +14,7 @@ proof fn last_write_is_offered<K: Key + Copy + Owned, V: Owned>(
   claim map.reader().might_hold(p, key, last_write_to(key, map.history, choice))
 
   last_write_is_kept(map, key, choice)
-  if map.writes.pending.get(p) is some(own) {
+  if map.writes.pending.entries.get(p) is some(own) {
     prove map.writes.write_at(p, own.reach.key_at(0)) is not none
     prove map.history[own.time].target.key_in(choice) == key
   }

@@ -1,5 +1,6 @@
-// readme.stet checks this as a user's code, and expects no warning. The checker knows nothing of
-// these arguments, so it keeps every guard. A call that's added to the package belongs here too.
+// readme.stet checks this as a user's code, and expects no warning, and slow/release.stet releases
+// it. The checker knows nothing of these arguments, so it keeps every guard. A call that's added to
+// the package belongs here too.
 
 import local/uncertain { Condition, Outcome, Placeholder, UncertainMap }
 
@@ -22,4 +23,12 @@ pub fn assume(edit map: UncertainMap<Text, Int>, key: Text, condition: Condition
 
 pub fn inspect(outcome: Outcome<Text, Int>, key: Text) {
   _ = (outcome.keys(), outcome.condition(key), outcome.holds(_ => key))
+}
+
+fn main() {
+  var map = UncertainMap<Text, Int>.new()
+  p = map.placeholder(["x", "y"])
+  call(edit map, ["x", "y"], "y", p)
+  for possibility in map.read("x") { assume(edit map, "x", possibility.condition) }
+  for outcome in map.read_through(p) { inspect(outcome, "x") }
 }
