@@ -21,14 +21,3 @@ None.
 - Ruling out a key that the placeholder already couldn't be does nothing.
 - A placeholder can be written through any number of times, before or after it's settled.
 - A write keeps its place in the order when its placeholder is settled. It doesn't become the newest.
-- A condition that names a placeholder that the map doesn't own panics, even if it would also have been refused.
-
-The owner has decided these:
-- The caller names the branches with labels, so that importers needn't grant the package anything, not even random numbers.
-- A copy starts with its source's label, and going back to a saved copy doesn't change that label.
-- A refused assumption keeps none of its steps.
-- Values are never compared, so a write of an equal value is kept like any other. A read, of a key or through a placeholder, lists the value once for each write that could have left it, and `to_map` can give none although the contents are certain.
-- Keys and contents come in no promised order, from `keys`, `possible_keys`, `to_map` or an outcome. So the settled contents are `==` to an ordinary Map's, but a loop may visit them in another order.
-- For now a key can't be removed. A caller who needs that can store optional values, and write none.
-- For now a placeholder can't be released. Each costs memory, and about 100 bytes or more in every copy, for as long as the map lasts.
-- For now placeholders are independent. Each may be any of its keys, whatever the others are.

@@ -1,7 +1,7 @@
 # uncertain
-A map that accepts writes through placeholders whose key is only known to be one of several, and sharpens its answers as those keys are pinned down. It suits an analyzer that sees a write through a pointer to either of two variables, or a clerk with a smudged identifier.
+This package is a map that you can write to before you know the key. A program analyzer may see a write through a pointer that could mean either of two variables, and a clerk may see an update with a smudged identifier. The map records such a write against a *placeholder*, which stands for one of several keys. A read lists the values that a key might hold, with the condition for each, and the list gets shorter as you learn which keys the placeholders are.
 
-Add it to a Stet program with `stet add PATH/TO/THIS/FOLDER local/uncertain`.
+Add it to a Stet program with `stet add PATH/TO/THIS/FOLDER local/uncertain`. It needs no permissions. This program writes through a placeholder, reads a key, and then settles the placeholder.
 
 ```stet
 import local/uncertain { UncertainMap }
@@ -44,9 +44,20 @@ demo/main.stet is a longer example. Build it with `stet build demo/main.stet -o 
 | `label`, `set_label(label)` | Give and set the map's label, which is any Int, and 0 at first. |
 | `owns(placeholder)` | Says whether the placeholder equals one that the map made, or inherited by being copied. |
 
-A call that would leave a placeholder with no key fails with `NoKeyLeft`, and changes nothing. Every call that takes a placeholder, but `owns`, panics if the map doesn't own it, and so does `assume` for each one that its condition names. `assume` also panics if it isn't given the condition's own key.
+A call that would leave a placeholder with no key fails with `NoKeyLeft`, and changes nothing. Every call that takes a placeholder, but `owns`, panics if the map doesn't own it. `assume` panics if its condition names such a placeholder, or was read for another key, and it checks both before it changes or refuses anything.
 
-Each possibility from `read` has a `value`, which is none if nothing would have been written to the key, and a `condition`. Their types are `Possibility<K, V>` and `Condition<K>`. A condition's `key()` is the key that was read, its `hit()` is the placeholder that has to be the key, if there is one, and its `misses()` are those that have to be some other key. `holds(is_the_key)` evaluates it. A placeholder's `number` counts from 0, so a list can hold your own names for them.
+A read gives a list of `Possibility<K, V>`. Each has a `value`, which is none if nothing would have been written to the key, and a `condition`, which is a `Condition<K>`.
+
+| A condition's | Gives |
+|-|-|
+| `key()` | The key that was read. |
+| `hit()` | The placeholder that has to be that key. A read's last possibility has none. |
+| `misses()` | The placeholders that have to be some other key. In a read, they're the hits of the possibilities before it, in order. |
+| `holds(is_the_key)` | Whether it holds, given a function that says whether a placeholder is that key. |
+
+A placeholder's `number` counts from 0 with no gaps, so a list can hold your own names for them.
+
+A *choice*, on this page and in the code, is one way that the placeholders could turn out: it gives each of them one of the keys that it has left.
 
 ## Reading through a placeholder
 For a load such as `z = *p`, use `read_through`. Reading each of the placeholder's keys and joining the answers would offer values that can't happen, such as the 1 and the 5 below.
@@ -243,68 +254,74 @@ fn main() {
 }
 ```
 
+## Limits
+- **A key can't be removed.** If you need that, store optional values, and write none.
+- **Placeholders are independent.** Each may be any of its keys, whatever the others are. You can't say that two are the same key, or that they differ.
+- **A placeholder can't be released.** It takes memory for as long as the map lasts, even if nothing uses it, and adds about 100 bytes or more to every copy.
+- **Values are never compared.** A read, of a key or through a placeholder, lists a value once for each write that could have left it. So `to_map` can give none although the contents are certain.
+- **Keys come in no promised order,** from `keys`, `possible_keys`, `to_map` or an outcome. The settled contents are `==` to an ordinary Map's, but a loop may visit them in another order.
+- **Only your labels tell maps apart,** as "Branching and going back" explains.
+- **A map panics if its count of writes passes 63 bits.**
+
 ## Costs
-No call but `keys` and `to_map` looks at the whole map. `write`, `narrow` and `settle` take a step for each of the placeholder's keys, `placeholder` and `narrow` one for each key in their list, `read` one for each possibility, and `put` and `rule_out` just one. A call also takes a step for each older write that it hides, and a step may search the writes to one key. These are averages, since a table sometimes has to grow or shrink. `set_label` and `owns` take constant time. `read` and `to_map` copy the values that they return, and a read's conditions share one copy of the key. Calling `holds` on all of a read's conditions takes a step or two for each, but listing or printing them all is quadratic, since each names the placeholders before it. A million placeholders that contend for one key are made, written, read and settled in about a second, and take about 600 MB (test/scale.stet).
+### Time
+No call but `keys` and `to_map` looks at the whole map. A step may search the writes to one key. The costs are averages, since a table sometimes has to grow or shrink.
 
-`read_through` takes a step for each of the placeholder's keys and for each condition that it returns, and then sorts the outcomes. It doesn't look at the writes that the placeholder's own write hides, and it copies each outcome's value once. Calling `holds` on all of an answer's outcomes takes time in proportion to its conditions, and an outcome's `keys` takes a step for each. Storing and loading through each of 200,000 placeholders, and then reading all of those writes through one more, takes about a quarter of a second (test/scale.stet).
+| Call | What it costs |
+|-|-|
+| `placeholder` | A step for each key in its list. |
+| `put`, `rule_out` | One step, and one for each older write that it hides. |
+| `write`, `settle` | A step for each of the placeholder's keys, and for each older write that it hides. |
+| `narrow` | The same as `settle`, and a step for each key in its list. |
+| `assume` | A step for each of the hit's keys, for each miss, and for each older write that it hides. A refusal takes at most a step for each placeholder that the condition names. |
+| `read` | A step for each possibility. It copies each value, and the conditions share one copy of the key. |
+| `read_through` | A step for each of the placeholder's keys and for each condition that it returns, and then a sort of the outcomes. It copies each outcome's value once, and doesn't look at the writes that the placeholder's own write hides. |
+| `keys` | A step for each key of each write that's kept. |
+| `to_map` | A copy of the contents, if it gives them. |
+| `possible_keys`, `settled_key`, `write_count`, `set_label`, `owns` | Constant time. |
+| `holds`, on everything in one answer | A step or two for each condition. |
+| An outcome's `keys` | A step for each key. |
+| Listing or printing all of a read's conditions | Quadratic time, since each names the placeholders before it. |
 
-`assume` costs what its `settle` and its `rule_out`s would: a step for each of the hit's keys, one for each miss, and one for each older write that it hides. A refusal takes at most a step for each placeholder that the condition names. Making 200,000 placeholders, writing through each and assuming a condition for each, or one condition for them all, takes about a quarter of a second or less (test/scale.stet).
+test/scale.stet runs these large cases, among others.
+- A million placeholders that contend for one key are made, written, read and settled in about a second, and take about 600 MB. That's for settling them oldest first. In a random order it takes about twice as long.
+- Storing and loading through each of 200,000 placeholders, and then reading all of those writes through one more, takes about a quarter of a second.
+- Writing through each of 200,000 placeholders, and assuming a condition for each or one for them all, takes about a quarter of a second or less.
 
-A discarded write's value is dropped at once, which frees whatever it owns, such as a Text's bytes. Its slot in the map, which is where a number or an array is stored, is reused, or given back once over half of the uncertain writes have gone. So a map has room for at most four times as many values as the writes that it keeps now, however many it once had. Of 200,000 writes of 4 KB arrays, which take over a gigabyte, about 20 MB stays in use once all but one are discarded, and that's for their placeholders (test/memory.stet).
-
-A placeholder's remaining keys are kept for as long as the map is, even if nothing uses it any more, and the room for its other keys is given back as it's narrowed. So a copy of a map costs about as much as if its placeholders had started with the keys that they have now. A key that many writes once contended for can keep some kilobytes until they're all gone, which a copy doesn't pay for.
+### Memory
+- A discarded write's value is dropped at once, which frees whatever it owns, such as a Text's bytes.
+- A map has room for at most four times as many values as the writes that it keeps now, however many it once had. For example, 200,000 writes of 4 KB arrays take over a gigabyte. Once all but one are discarded, about 20 MB stays in use, and that's for their placeholders.
+- A placeholder gives back the room for the keys that it loses. So a copy of a map costs about as much as if its placeholders had started with the keys that they have now.
+- A key that many writes once contended for can keep some kilobytes until they're all gone. A copy doesn't pay for those.
 
 ## What's proved
-These hold after any sequence of calls with the map's own placeholders. A *choice* gives each placeholder one of the keys that it has left. Under a choice, a key's *true value* is what an ordinary map would hold there after the same writes in order.
+These hold after any sequence of calls with the map's own placeholders. A key's *true value*, under a choice, is what an ordinary map would hold there after the same writes in order.
 
-**Reading a key**
-- Under every choice, exactly one possibility's condition holds, and it has the true value. So the true value is always among those returned.
-- Every possibility can really happen. They come newest write first, and no write comes twice.
-- A condition's `key()` is the key that was read. It names only the map's own placeholders, and only those that may or may not be that key.
-- Only the last possibility has no hit. Each one's misses are the hits of those before it.
+- **A read has the true value.** Under every choice, exactly one of its possibilities or outcomes holds, and that one has the true value.
+- **A read offers nothing that can't happen.** Every possibility can happen, and so can every outcome under each of its keys. They come newest write first, and no write comes twice.
+- **A condition asks only what's unknown.** It belongs to the key that was read, and names only those of the map's placeholders that could be that key and could be another.
+- **Narrowing never adds anything.** `narrow`, `settle`, `rule_out` and `assume` add no value to a read, no outcome, and no key to an outcome.
+- **Narrowing drops just the choices that it's told to.** It's refused exactly when none would be left, and then it changes nothing.
+- **You can assume a possibility that you've just read.** A read of that key then gives just its value, "always".
+- **The contents are true.** `keys` gives just the keys that hold a value under some choice. `to_map` gives the true values, unless a kept write went through a placeholder that isn't settled.
+- **A write is kept only while some key could still hold it,** and `write_count` counts just those writes.
+- **A map owns just the placeholders that equal one it made or inherited.** Two are equal exactly when their numbers and labels are. Setting a label changes no other answer.
+- **No index or lookup in the package's own code can fail.** The panics that "Calls" lists are checks that run on every call.
 
-**Reading through a placeholder**
-- Under every choice, exactly one outcome holds, and it has the true value of the placeholder's key.
-- Every outcome has at least one key, and can really happen under each of them.
-- An outcome holds just when its write is the last to the placeholder's key. The outcome with no value holds just when nothing was written there.
-- Outcomes come newest write first, with that one last, and no write comes twice.
-- An outcome's condition for a key has that `key()`. It names only the map's other placeholders, and only those that may or may not be that key.
-
-**Narrowing,** by `narrow`, `settle`, `rule_out` or `assume`
-- It never adds a value to any read, an outcome to any read through a placeholder, or a key to an outcome.
-- `narrow`, `settle` and `rule_out` drop just the keys that they're told to. `assume` drops just the choices that don't meet its condition.
-- It's refused exactly when no choice would be left, and then changes nothing. It never adds or reorders a write.
-- Assuming a possibility that you've just read is never refused. A read of that key then gives just its value, with no hit and no misses.
-
-**The whole map**
-- `keys` gives just the keys that hold a value under some choice.
-- A write is kept only while some choice makes it a key's last write. `write_count` counts just those writes.
-- Whenever `to_map` gives the contents, they're the true values. It gives none exactly when a kept write went through a placeholder that isn't settled, so never once they're all settled.
-- No index or lookup in the package's own code can fail.
-
-**Placeholders and labels**
-- A placeholder starts with just the keys in its list. `possible_keys` gives those that it has left, and `settled_key` gives its key exactly when one is left.
-- A placeholder gets the next number and its map's label. Two are equal exactly when their numbers and labels are, whichever maps made them.
-- A new map owns nothing. Making a placeholder adds just that one, which it didn't own before, and no other call changes what it owns. `owns` never panics.
-- The label starts at 0, and only `set_label` changes it. That changes no answer from `read`, `read_through`, `keys`, `to_map`, `write_count`, `owns`, `possible_keys` or `settled_key`.
-
-The `holds` of a condition or an outcome, and an outcome's `keys`, are proved to agree with the hits and misses that the rules above speak of.
-
-### Where the proofs stop
-- They cover three kinds of map: from Int to Int, from Text to Text, and from a record with two fields to a list of Text (proved.stet). Other types run the same code.
-- They trust Stet's own libraries, parts of which aren't proved.
-- They're about calls that return, and say nothing about time or memory.
-- They can't know what you meant. Another map's placeholder counts as this map's own if it has the same number and label as one, and `assume` can't tell whether you've settled the placeholder that an outcome was read through.
-
-## What's checked at run time
-A call that takes a placeholder, other than `owns`, panics if the map doesn't own it. `assume` panics unless it's given its condition's `key()`, and checks that and all of the condition's placeholders before it changes or refuses anything. The count of writes panics if it passes 63 bits.
+The proofs cover maps from Int to Int, from Text to Text, and from a record to a list of Text. Other types run the same code. They trust Stet's own libraries, they're about calls that return, and they say nothing about time or memory. Nor can they know what you meant, so the warnings above still apply. `stet prove --list-claims` gives every claim in full.
 
 ## What's only tested
-- **Other types, and copies.** tests/model.tests compares every call with a model that keeps every write and tries every choice of keys. It has equal values, Text and record keys, values that own memory, labels that change, conditions that have gone stale or are given the wrong key, and maps that go on changing beside their copies. With over a thousand writes to one key, or placeholders with dozens of keys, the model searches back through its writes instead.
-- **The form of an outcome's conditions.** What they mean is proved. That their misses come newest first and once each, and that through a settled placeholder they're the ones that `read` gives, is only tested (tests/model.tests and tests/read_through.tests).
-- **Whole families of maps.** The proofs are about one or two maps at a time. tests/branches.tests copies, replaces and labels maps at random, and offers every placeholder to every map. So long as no two make placeholders under the same label, each has to accept just those that it made or inherited, and panic at the rest.
-- **Freeing.** tests/freeing.tests checks that a value is dropped in the very call after which no read could return it, with values that can't be copied. tests/room.tests draws bursts of calls, and checks that the room for values is at most four times the writes that are kept. test/memory.stet discards nearly all of 200,000 arrays in each of four ways, and fails if 100 MB is still in use.
-- **Costs.** tests/costs.tests counts each call's steps and allocated bytes at two sizes, and fails if they grow much faster than Costs says, if a contending placeholder allocates over 1,000 bytes, if an outcome's value or a read's key is copied twice, or if a write that keeps coming and going moves the others. tests/room.tests compares a copy of a narrowed map with a copy of one that knew its keys from the start. test/scale.stet runs a million, or 200,000 for `read_through`, `assume` and a write that comes and goes beside large ones, and fails at about twenty times the usual CPU time. The 600 MB was measured by hand.
-- **Following a test.** tests/model.tests runs both of the functions that are shown above on drawn maps. Each choice of keys under which the test is true has to be allowed by exactly one of the copies, and no other choice by any.
-- **This page's examples.** test/readme.stet runs each in a program that has added the package, and fails if one draws a warning from `stet check` or doesn't print what its comments say. A program that makes every call mustn't draw one either.
+- **Other types, and copies.** Random calls on maps and their copies are compared with a slow model, which keeps every write and tries every choice. That also checks the order of an outcome's misses.
+- **Whole families of maps.** Maps are copied, replaced and labeled at random. So long as no two make placeholders under the same label, each has to accept just its own.
+- **Following a test.** Both of the functions above are run on random maps. Exactly one copy has to allow each choice under which the test is true, and none may allow any other.
+- **Costs.** Tests count steps and bytes at two sizes, check when values are freed and how much room is kept, and run the large cases. The 600 MB and the time for a random order were measured by hand.
+- **This page's examples.** Each is run in a program that has added the package. It has to draw no warning, and print what its comments say.
 - **The wording** of conditions and of `NoKeyLeft` has example tests.
+
+## Where the code is
+- uncertain.stet has the calls and their claims. answers.stet and outcomes.stet have the types that reads return, and reads.stet builds those answers.
+- placeholders.stet keeps each placeholder's keys and label. writes.stet keeps the writes, with help from certain.stet, index.stet, times.stet and room.stet.
+- history.stet, proved.stet and proofs/ are only for the proofs, which `stet prove` checks.
+- tests/ has the tests that `stet test` runs, along with each x.tests beside its x.stet. The slow model is tests/model.tests, and tests/trial.tests compares a map with it.
+- test/ has whole programs that are built and run for real, to check time, memory and this page. `stet test --scripts` runs those too.
+- slow/release.stet takes too long for that. It checks that a user's program can be released, so run it with `stet run` after you change a claim or a `require`.
